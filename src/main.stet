@@ -1,0 +1,34 @@
+// split-tracks --listen HOST:PORT
+//
+// A dance captain's console, which divides absent performers' duties among the rest of the cast.
+// README.md lists the commands and the settings.
+import cli
+import net
+import system
+import tasks
+import server/listener
+import server/saved_state
+import ./state { database }
+import ./talk
+
+data Options is cli.Cli {
+  listen: net.Address,  // where consoles connect
+}
+
+fn serve(address: net.Address) {
+  has_listened = listener.serve(
+    address.host,
+    address.port,
+    talk.options,
+    port => Console.line("listening on {address.line_with_port(port)}"),
+    connection => talk.handle_connection(edit connection),
+    talk.send_goodbye,
+  )
+  if not has_listened { tasks.quit(1) }
+}
+
+fn main() {
+  system.private_file_modes()
+  options = cli.read<Options>("split-tracks")
+  with saved_state.Store = database.open() { database.upkeep().run(() => serve(options.listen)) }
+}

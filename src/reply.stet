@@ -1,0 +1,20 @@
+// What the console answers. A reply ends at its first line that isn't indented.
+
+pub data Reply { lines: List<Text> = [], summary: Text = "" }
+
+pub fn Reply.render(self) -> Text {
+  status = if @summary.is_empty() { "OK\n" } else { "OK {@summary}\n" }
+  @lines.map(line => "  {line}\n").join("") + status
+}
+
+pub type Code =
+  | usage   // The line isn't a command, or one of its words is malformed.
+  | exists  // The name is taken.
+  | full    // A limit on the size of the show has been reached.
+
+// A refused command changes nothing.
+pub data Refusal { code: Code, detail: Text }
+
+pub fn Refusal.new(code: Code, detail: Str) -> Refusal { Refusal { code, detail } }
+
+pub fn Refusal.render(self) -> Text { "ERR {@code.name} {@detail}\n" }

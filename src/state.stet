@@ -1,0 +1,17 @@
+// Everything that's saved.
+import server/saved_state
+import server/store
+import ./book { Book }
+
+pub type State { pub readonly book: Book = Book.new() }
+pub State is store.Tables
+
+pub State is saved_state.Stored {
+  fn rules(_before: State, _after: State, edit _tx: saved_state.Tx) {}
+}
+
+pub const database = saved_state.Database<State>.new()
+
+pub fn State.new() -> State { State {} }
+
+pub fn State.edit_book(edit self, change: book.Edit) { @book.apply(change) }
