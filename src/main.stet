@@ -6,6 +6,7 @@ import cli
 import net
 import system
 import tasks
+import server/config
 import server/listener
 import server/saved_state
 import ./state { database }
@@ -15,13 +16,13 @@ data Options is cli.Cli {
   listen: net.Address,  // where consoles connect
 }
 
-fn serve(address: net.Address) {
+fn serve(address: net.Address, captains: config.Tokens) {
   has_listened = listener.serve(
     address.host,
     address.port,
     talk.options,
     port => Console.line("listening on {address.line_with_port(port)}"),
-    connection => talk.handle_connection(edit connection),
+    connection => talk.handle_connection(edit connection, captains),
     talk.send_goodbye,
   )
   if not has_listened { tasks.quit(1) }
@@ -30,5 +31,8 @@ fn serve(address: net.Address) {
 fn main() {
   system.private_file_modes()
   options = cli.read<Options>("split-tracks")
-  with saved_state.Store = database.open() { database.upkeep().run(() => serve(options.listen)) }
+  captains = config.tokens_from_env("CAPTAIN_TOKENS")
+  with saved_state.Store = database.open() {
+    database.upkeep().run(() => serve(options.listen, captains))
+  }
 }

@@ -13,10 +13,23 @@ pub const usages: List<Text> = [
   "PERFORMER name",
   "CAST",
   "HELP",
+  "QUIT",
 ]
 
-pub fn parse(line: Str) -> Request {
-  words = line.words().list()
+// Blank lines and comments get no reply, so a show can be kept in a file and sent as it is.
+pub fn is_comment(line: [u8]) -> Bool { line.trim().is_empty() or line.trim().starts_with("#") }
+
+pub fn is_quit(line: [u8]) -> Bool { line.trim().equals_no_case_ascii("QUIT") }
+
+// Returns the token.
+pub fn parse_login(line: [u8]) -> Text? {
+  [verb, token] = (try line.utf8()).words().list() else return none
+  if verb.equals_no_case_ascii("LOGIN") { token } else { none }
+}
+
+pub fn parse(line: [u8]) -> Request {
+  text = line.utf8() else fail Refusal(:usage, "a line has to be UTF-8")
+  words = text.words().list()
   verb = (words.first() else "").upper_ascii()
   arguments = words[min(1, words.size)..]
   if parse_edit(verb, arguments) is some(change) { return :command(:edit_book(change)) }

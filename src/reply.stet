@@ -9,6 +9,7 @@ pub fn Reply.render(self) -> Text {
 
 pub type Code =
   | usage   // The line isn't a command, or one of its words is malformed.
+  | denied  // The client hasn't signed in as someone who may do that.
   | exists  // The name is taken.
   | full    // A limit on the size of the show has been reached.
 

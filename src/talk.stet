@@ -2,6 +2,8 @@
 import error
 import net
 import tasks
+import server/auth_throttle
+import server/config
 import server/listener
 import server/rules
 import ./commands
@@ -18,24 +20,49 @@ pub const options: listener.Options = listener.Options {
   limits: tasks.Limits { cpu: :per_slice(30s), memory: 256 << 20 },
 }
 
-pub fn handle_connection(edit connection: listener.Connection) {
+pub fn handle_connection(edit connection: listener.Connection, captains: config.Tokens) {
+  first_line = next_line(edit connection) else return
+
+  // A stranger may be speaking another protocol, so their later lines mustn't be read as commands.
+  name = sign_in(connection.socket, first_line, captains) catch refusal {
+    return connection.send(refusal.render())
+  }
+
+  connection.idle_timeout = 12h  // A console stays open through a two-show day.
+  connection.send("OK captain {name}\n")
+  while next_line(edit connection) is some(line) { connection.send(respond(line)) }
+}
+
+// Returns the next line that asks for something, or none if the client quits.
+fn next_line(edit connection: listener.Connection) -> List<u8>? {
   loop {
     connection.mark_idle()
     line = connection.read_line(max_line_size)
-    response = respond(line).render() catch e {
-      match e {
-        Refusal(refusal) => refusal.render()
-        error.Error(failure) => report_unsaved(failure)
-      }
-    }
-
-    connection.send(response)
+    if protocol.is_quit(line) { return none }
+    if not protocol.is_comment(line) { return line }
   }
 }
 
-fn respond(line: [u8]) -> Reply {
-  text = line.utf8() else fail Refusal(:usage, "a line has to be UTF-8")
-  match protocol.parse(text) {
+fn sign_in(socket: net.Conn, line: [u8], captains: config.Tokens) -> Text {
+  token = protocol.parse_login(line) else fail Refusal(:denied, "begin with LOGIN token")
+  match auth_throttle.verify_token_text(socket, token, captains) {
+    :valid(name) => name
+    :invalid => fail Refusal(:denied, "that token is wrong")
+    :try_later => fail Refusal(:denied, "there have been too many wrong tokens, so try later")
+  }
+}
+
+fn respond(line: [u8]) -> Text {
+  carry_out(protocol.parse(line)).render() catch e {
+    match e {
+      Refusal(refusal) => refusal.render()
+      error.Error(failure) => report_unsaved(failure)
+    }
+  }
+}
+
+fn carry_out(request: protocol.Request) -> Reply {
+  match request {
     :query(query) => commands.answer(database.state(), query)
     :command(command) =>
       database.change(rules.no_caller(), (state, _) => commands.run(edit state, command))
