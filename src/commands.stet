@@ -2,6 +2,7 @@
 import ./protocol { Command, Query }
 import ./reply { Reply }
 import ./state { State }
+import ./views
 
 // `state` is a draft, which is discarded if the command is refused.
 pub fn run(edit state: State, command: Command) -> Reply {
@@ -16,6 +17,10 @@ pub fn run(edit state: State, command: Command) -> Reply {
 pub fn answer(state: State, query: Query) -> Reply {
   match query {
     :help => Reply { lines: protocol.usages }
-    :cast => Reply { lines: state.book.performers.all().keys().map(name => "{name}") }
+    :cast => views.cast(state.book.show())
+    :track(performer) => {
+      state.book.check_performer(performer)
+      views.track(state.book.show(), performer)
+    }
   }
 }

@@ -1,17 +1,28 @@
 // Parses a line into a request.
 import ./book
 import ./reply { Refusal }
-import ./show { Name }
+import ./show { Costume, Duty, Kind, Name, Need, Note, Part, Scene, Seconds, Span }
 
 pub type Request = query(Query) | command(Command)
 
-pub type Query = help | cast
+pub type Query = help | cast | track(Name)
 
 pub type Command = | edit_book(book.Edit)
 
+const duty_usage = "name scene m:ss-m:ss essential|optional"
+
 pub const usages: List<Text> = [
   "PERFORMER name",
+  "PLACE name",
+  "CROSSING place place m:ss",
+  "COSTUME name m:ss-to-put-on m:ss-to-take-off",
+  "SCENE name [title]",
+  "ENTRANCE {duty_usage} performer costume from to [note]",
+  "LINE {duty_usage} performer costume from to [note]",
+  "PROP {duty_usage} performer costume from to [note]",
+  "LIFT {duty_usage} base costume from to flyer costume from to [note]",
   "CAST",
+  "TRACK performer",
   "HELP",
   "QUIT",
 ]
@@ -43,14 +54,44 @@ pub fn parse(line: [u8]) -> Request {
 fn parse_edit(verb: Str, arguments: [Str]) -> book.Edit? {
   match (verb, arguments) {
     ("PERFORMER", [name]) => :add_performer(parse_name(name))
-    else => none
+    ("PLACE", [name]) => :add_place(parse_name(name))
+    ("CROSSING", [from, to, takes]) =>
+      :set_crossing(parse_name(from), parse_name(to), parse_time(takes))
+    ("COSTUME", [name, on, off]) => :set_costume(parse_name(name), Costume {
+      to_put_on: parse_time(on),
+      to_take_off: parse_time(off),
+    })
+    ("SCENE", [name, ..]) =>
+      :set_scene(parse_name(name), Scene { title: parse_note(arguments[1..]) })
+    else => :add_duty(try parse_duty(try Kind.from_name(verb.lower_ascii()), arguments))
   }
+}
+
+// A duty has four words of its own, then four for each part, and then its note.
+fn parse_duty(kind: Kind, words: [Str]) -> Duty? {
+  note_at = if kind is :lift { 12 } else { 8 }
+  if words.size < note_at { return none }
+  Duty {
+    name: parse_name(words[0]),
+    scene: parse_name(words[1]),
+    kind,
+    span: parse_span(words[2]),
+    need: parse_need(words[3]),
+    parts: words[4..note_at].chunks(4).map(part => parse_part(part)),
+    note: parse_note(words[note_at..]),
+  }
+}
+
+fn parse_part(words: [Str]) -> Part {
+  names = words.map(word => parse_name(word))
+  Part { track: names[0], costume: names[1], from: names[2], to: names[3] }
 }
 
 fn parse_query(verb: Str, arguments: [Str]) -> Query? {
   match (verb, arguments) {
     ("HELP", []) => :help
     ("CAST", []) => :cast
+    ("TRACK", [name]) => :track(parse_name(name))
     else => none
   }
 }
@@ -58,4 +99,38 @@ fn parse_query(verb: Str, arguments: [Str]) -> Query? {
 fn parse_name(word: Str) -> Name {
   Name.of(word.lower_ascii())
     else fail Refusal(:usage, "a name is 1 to 32 letters from a to z, digits and hyphens")
+}
+
+fn parse_note(words: [Str]) -> Note {
+  Note.of(words.join(" "))
+    else fail Refusal(:usage, "a note or a title is at most 500 bytes, with no control characters")
+}
+
+fn parse_need(word: Str) -> Need {
+  Need.from_name(word.lower_ascii()) else fail Refusal(:usage, "a duty is essential or optional")
+}
+
+fn parse_span(word: Str) -> Span {
+  (first, some(second)) =
+    word.cut('-') else fail Refusal(:usage, "a duty's times look like 1:05-2:30")
+  start = parse_time(first)
+  end = parse_time(second)
+  if end <= start { fail Refusal(:usage, "a duty has to end after it starts") }
+  Span { start, end }
+}
+
+fn parse_time(word: Str) -> Seconds {
+  to_seconds(word) else fail Refusal(:usage, "a time is minutes and seconds, from 0:00 to 1440:00")
+}
+
+fn to_seconds(word: Str) -> Seconds? {
+  (before, some(after)) = word.cut(':') else return none
+  minutes = try u16.of(try before.parse_digits(10))
+  seconds = try after.parse_digits(10)
+  if after.size != 2 or seconds >= 60 { return none }
+  Seconds.of(Int(minutes) * 60 + seconds)
+}
+
+test "a time that's printed reads back the same" (seconds: Seconds) {
+  expect to_seconds(show.clock(seconds)) == seconds
 }

@@ -8,10 +8,11 @@ pub fn Reply.render(self) -> Text {
 }
 
 pub type Code =
-  | usage   // The line isn't a command, or one of its words is malformed.
-  | denied  // The client hasn't signed in as someone who may do that.
-  | exists  // The name is taken.
-  | full    // A limit on the size of the show has been reached.
+  | usage    // The line isn't a command, or one of its words is malformed.
+  | denied   // The client hasn't signed in as someone who may do that.
+  | missing  // Nothing has that name.
+  | exists   // The name is taken.
+  | full     // A limit on the size of the show has been reached.
 
 // A refused command changes nothing.
 pub data Refusal { code: Code, detail: Text }
@@ -19,3 +20,7 @@ pub data Refusal { code: Code, detail: Text }
 pub fn Refusal.new(code: Code, detail: Str) -> Refusal { Refusal { code, detail } }
 
 pub fn Refusal.render(self) -> Text { "ERR {@code.name} {@detail}\n" }
+
+pub fn missing(noun: Str, name: Str) -> Refusal {
+  Refusal(:missing, "there's no {noun} called {name}")
+}

@@ -1,8 +1,65 @@
-// The words that a show is described in.
+// A show as it's usually performed: who does what, when, where and in which costume.
 
 // What a performer, a place, a costume, a scene, a duty or a night is called at the console.
 pub type Name = Text where is_name(it)
 
+// Free text. It's printed on other people's terminals, so it can't hold control characters.
+pub type Note = Text where is_note(it)
+
+// A length of time, or a time since the curtain rose.
+pub type Seconds = Int where 0 <= it <= 24 * 60 * 60
+
 fn is_name(text: Str) -> Bool {
   1 <= text.size <= 32 and text.bytes.all(byte => byte is 'a'..='z' | '0'..='9' | '-')
+}
+
+fn is_note(text: Str) -> Bool {
+  text.size <= 500 and not text.char_list().any(char => char.is_unsafe_to_print())
+}
+
+pub fn clock(seconds: Int) -> Text { "{seconds / 60}:{(seconds % 60).zero_pad(2)}" }
+
+// `tracks` names the others whose whole tracks this performer knows.
+pub data Performer { tracks: Set<Name> = Set() }
+
+pub data Costume { to_put_on: Seconds, to_take_off: Seconds }
+pub data Scene { title: Note }
+
+// One person's share of a duty. `track` is the performer who usually does it, and they go on at
+// the place `from` and come off at `to`.
+pub data Part { track: Name, costume: Name, from: Name, to: Name }
+
+pub type Kind = entrance | line | prop | lift
+pub type Need = essential | optional
+pub data Span { start: Seconds, end: Seconds } where start < end
+
+// A lift is one duty with two parts, the base's and then the flyer's, so it can't be half cast.
+pub data Duty {
+  name: Name,
+  scene: Name,
+  kind: Kind,
+  span: Span,
+  need: Need,
+  parts: List<Part>,
+  note: Note,
+} where parts.size == if kind is :lift { 2 } else { 1 }
+
+pub data Show {
+  performers: Map<Name, Performer>,
+  costumes: Map<Name, Costume>,
+  crossings: Map<(Name, Name), Seconds>,
+  scenes: Map<Name, Scene>,
+  duties: List<Duty>,  // in the order that they start
+}
+
+pub fn Duty.heading(self) -> Text {
+  "{clock(@span.start)}-{clock(@span.end)} {@kind.name} {@name}"
+}
+
+// Says all that a performer needs to do one part.
+pub fn Duty.directions(self, position: Int) -> Text {
+  part = @parts[position]
+  role = if @kind is not :lift { "" } else if position == 0 { " as base" } else { " as flyer" }
+  note = if @note.is_empty() { "" } else { ": {@note}" }
+  "{@heading()}{role} ({@scene}), {part.from} to {part.to} in {part.costume}{note}"
 }

@@ -1,0 +1,50 @@
+import ./helpers { company_with, send }
+
+test "a track lists a performer's duties in running order" {
+  var state = company_with("""
+    LIFT swan ball 12:00-12:20 optional cal coat left left ann gown right left
+    line Toast ball 1:05-1:30 ESSENTIAL ann coat left right  À votre   santé!
+    PROP tray ball 0:00-0:10 essential bea coat left left
+    """)
+  expect send(edit state, "TRACK ann") == """
+      1:05-1:30 line toast (ball), left to right in coat: À votre santé!
+      12:00-12:20 lift swan as flyer (ball), right to left in gown
+    OK
+    """
+}
+
+test "a bad edit is refused with its reason" {
+  var state = company_with("PROP tray ball 0:00-0:10 essential bea coat left left")
+  for (line, code) in [
+    ("DANCE", "usage"),
+    ("PERFORMER ann", "exists"),
+    ("PERFORMER ann_b", "usage"),
+    ("CROSSING left left 0:10", "usage"),
+    ("CROSSING left attic 0:10", "missing"),
+    ("CROSSING left right 40", "usage"),
+    ("CROSSING left right 0:60", "usage"),
+    ("CROSSING left right 1:5", "usage"),
+    ("CROSSING left right -1:00", "usage"),
+    ("CROSSING left right 1440:01", "usage"),
+    ("CROSSING left right 9223372036854775807:00", "usage"),
+    ("PROP tray ball 5:00-5:10 optional ann coat left left", "exists"),
+    ("PROP cup ball 5:00-5:00 optional ann coat left left", "usage"),
+    ("PROP cup ball 5:00-5:10 maybe ann coat left left", "usage"),
+    ("PROP cup feast 5:00-5:10 optional ann coat left left", "missing"),
+    ("PROP cup ball 5:00-5:10 optional zed coat left left", "missing"),
+    ("PROP cup ball 5:00-5:10 optional ann cape left left", "missing"),
+    ("PROP cup ball 5:00-5:10 optional ann coat left attic", "missing"),
+    ("LIFT swan ball 5:00-5:10 optional ann coat left left ann coat left left", "usage"),
+    ("SCENE feast \u{1b}[2J", "usage"),
+    ("TRACK zed", "missing"),
+  ] {
+    expect send(edit state, line).starts_with("ERR {code} ")
+  }
+}
+
+test "a full book refuses a new name, but an old one can still be edited" {
+  var state = company_with("")
+  for number in 2..=200 { expect send(edit state, "SCENE s{number}") == "OK" }
+  expect send(edit state, "SCENE encore") == "ERR full there's no room for another scene"
+  expect send(edit state, "SCENE ball The Masked Ball") == "OK"
+}
