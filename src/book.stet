@@ -4,6 +4,8 @@ import server/store
 import ./reply { Refusal }
 import ./show { Costume, Duty, Name, Performer, Scene, Seconds, Show }
 
+const max_pairs_per_lift = 100
+
 data Place {}
 data Crossing { takes: Seconds }
 
@@ -30,7 +32,13 @@ pub fn Book.show(self) -> Show {
   }
 }
 
+pub fn Book.duty(self, name: Name) -> Duty {
+  @duties.get(name) else fail reply.missing("duty", name)
+}
+
 pub fn Book.check_performer(self, name: Name) { check_declared(@performers, "performer", name) }
+
+pub type Material = track(Name) | duty(Name)
 
 pub type Edit =
   | add_performer(Name)
@@ -39,6 +47,10 @@ pub type Edit =
   | set_costume(Name, Costume)
   | set_scene(Name, Scene)
   | add_duty(Duty)
+  | learn(performer: Name, material: Material)
+  | forget(performer: Name, material: Material)
+  | clear(lift: Name, base: Name, flyer: Name)
+  | unclear(lift: Name, base: Name, flyer: Name)
 
 pub fn Book.apply(edit self, change: Edit) {
   match change {
@@ -48,6 +60,10 @@ pub fn Book.apply(edit self, change: Edit) {
     :set_costume(name, costume) => set(edit @costumes, "costume", name, costume)
     :set_scene(name, scene) => set(edit @scenes, "scene", name, scene)
     :add_duty(duty) => @add_duty(duty)
+    :learn(performer, material) => @learn(performer, material)
+    :forget(performer, material) => @forget(performer, material)
+    :clear(lift, base, flyer) => @clear(lift, base, flyer)
+    :unclear(lift, base, flyer) => @unclear(lift, base, flyer)
   }
 }
 
@@ -71,6 +87,63 @@ fn Book.add_duty(edit self, duty: Duty) {
 
   if duty.parts is [base, flyer] { check_pair(base.track, flyer.track) }
   add(edit @duties, "duty", duty.name, duty)
+}
+
+fn Book.learn(edit self, performer: Name, material: Material) {
+  match material {
+    :track(track) => {
+      @check_performer(track)
+      @performer_to_edit(performer).tracks.add(track)
+    }
+    :duty(name) => {
+      @check_performer(performer)
+      edit duty = @duty_to_edit(name)
+      if duty.kind is :lift {
+        fail Refusal(:usage, "{name} is a lift, so CLEAR a pair for it")
+      }
+
+      duty.known_by.add(performer)
+    }
+  }
+}
+
+fn Book.forget(edit self, performer: Name, material: Material) {
+  match material {
+    :track(track) => if not @performer_to_edit(performer).tracks.swap_remove(track) {
+      fail Refusal(:missing, "{performer} isn't down as knowing {track}'s track")
+    }
+    :duty(duty) => if not @duty_to_edit(duty).known_by.swap_remove(performer) {
+      fail Refusal(:missing, "{performer} isn't down as knowing {duty} by itself")
+    }
+  }
+}
+
+fn Book.clear(edit self, name: Name, base: Name, flyer: Name) {
+  for performer in [base, flyer] { @check_performer(performer) }
+  check_pair(base, flyer)
+  edit lift = @duty_to_edit(name)
+  if lift.kind is not :lift { fail Refusal(:usage, "{name} isn't a lift") }
+  if lift.cleared.size >= max_pairs_per_lift and not lift.cleared.has((base, flyer)) {
+    fail Refusal(:full, "there's no room for another pair in {name}")
+  }
+
+  lift.cleared.add((base, flyer))
+}
+
+fn Book.unclear(edit self, lift: Name, base: Name, flyer: Name) {
+  if not @duty_to_edit(lift).cleared.swap_remove((base, flyer)) {
+    fail Refusal(:missing, "{base} isn't cleared to lift {flyer} in {lift}")
+  }
+}
+
+fn Book.performer_to_edit(edit self, name: Name) -> edit Performer fails Refusal {
+  edit performer = @performers.get_to_edit(name) else fail reply.missing("performer", name)
+  performer
+}
+
+fn Book.duty_to_edit(edit self, name: Name) -> edit Duty fails Refusal {
+  edit duty = @duties.get_to_edit(name) else fail reply.missing("duty", name)
+  duty
 }
 
 fn check_pair(base: Name, flyer: Name) {

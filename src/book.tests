@@ -48,3 +48,34 @@ test "a full book refuses a new name, but an old one can still be edited" {
   expect send(edit state, "SCENE encore") == "ERR full there's no room for another scene"
   expect send(edit state, "SCENE ball The Masked Ball") == "OK"
 }
+
+test "a duty is known by its own performer, and by those who learn it or its track" {
+  var state = company_with("""
+    KNOWS sam TRACK bea
+    PROP tray ball 0:00-0:10 essential bea coat left left
+    KNOWS cal DUTY tray
+    """)
+  expect send(edit state, "WHO tray") == "  bea\n  cal\n  sam\nOK"
+  expect send(edit state, "CAST").contains("  bea\n  cal (spare)\n  sam (spare) knows bea\n")
+
+  expect send(edit state, "FORGETS sam DUTY tray").starts_with("ERR missing")
+  expect send(edit state, "FORGETS sam TRACK bea") == "OK"
+  expect send(edit state, "FORGETS cal DUTY tray") == "OK"
+  expect send(edit state, "WHO tray") == "  bea\nOK"
+}
+
+test "a clearance is for one lift and one way round, and nothing else stands in for it" {
+  var state = company_with("""
+    LIFT swan ball 1:00-1:20 optional cal coat left left ann gown left left
+    LIFT star ball 2:00-2:20 optional cal coat left left ann gown left left
+    KNOWS sam TRACK cal
+    CLEAR swan sam bea
+    """)
+  expect send(edit state, "WHO swan") == "  sam lifting bea\nOK"
+  expect send(edit state, "WHO star") == "OK"
+  expect send(edit state, "KNOWS sam DUTY star").starts_with("ERR usage")
+  expect send(edit state, "CLEAR swan sam sam").starts_with("ERR usage")
+  expect send(edit state, "UNCLEAR swan bea sam").starts_with("ERR missing")
+  expect send(edit state, "UNCLEAR swan sam bea") == "OK"
+  expect send(edit state, "WHO swan") == "OK"
+}

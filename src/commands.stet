@@ -22,5 +22,6 @@ pub fn answer(state: State, query: Query) -> Reply {
       state.book.check_performer(performer)
       views.track(state.book.show(), performer)
     }
+    :who(duty) => views.who(state.book.show(), state.book.duty(duty))
   }
 }

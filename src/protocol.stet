@@ -5,7 +5,7 @@ import ./show { Costume, Duty, Kind, Name, Need, Note, Part, Scene, Seconds, Spa
 
 pub type Request = query(Query) | command(Command)
 
-pub type Query = help | cast | track(Name)
+pub type Query = help | cast | track(Name) | who(duty: Name)
 
 pub type Command = | edit_book(book.Edit)
 
@@ -21,8 +21,13 @@ pub const usages: List<Text> = [
   "LINE {duty_usage} performer costume from to [note]",
   "PROP {duty_usage} performer costume from to [note]",
   "LIFT {duty_usage} base costume from to flyer costume from to [note]",
+  "KNOWS performer TRACK|DUTY name",
+  "FORGETS performer TRACK|DUTY name",
+  "CLEAR lift base flyer",
+  "UNCLEAR lift base flyer",
   "CAST",
   "TRACK performer",
+  "WHO duty",
   "HELP",
   "QUIT",
 ]
@@ -63,7 +68,22 @@ fn parse_edit(verb: Str, arguments: [Str]) -> book.Edit? {
     })
     ("SCENE", [name, ..]) =>
       :set_scene(parse_name(name), Scene { title: parse_note(arguments[1..]) })
+    ("KNOWS", [performer, kind, name]) =>
+      :learn(parse_name(performer), try parse_material(kind, name))
+    ("FORGETS", [performer, kind, name]) =>
+      :forget(parse_name(performer), try parse_material(kind, name))
+    ("CLEAR", [lift, base, flyer]) => :clear(parse_name(lift), parse_name(base), parse_name(flyer))
+    ("UNCLEAR", [lift, base, flyer]) =>
+      :unclear(parse_name(lift), parse_name(base), parse_name(flyer))
     else => :add_duty(try parse_duty(try Kind.from_name(verb.lower_ascii()), arguments))
+  }
+}
+
+fn parse_material(kind: Str, name: Str) -> book.Material? {
+  match kind.upper_ascii() {
+    "TRACK" => :track(parse_name(name))
+    "DUTY" => :duty(parse_name(name))
+    else => none
   }
 }
 
@@ -92,6 +112,7 @@ fn parse_query(verb: Str, arguments: [Str]) -> Query? {
     ("HELP", []) => :help
     ("CAST", []) => :cast
     ("TRACK", [name]) => :track(parse_name(name))
+    ("WHO", [name]) => :who(parse_name(name))
     else => none
   }
 }

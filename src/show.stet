@@ -42,6 +42,8 @@ pub data Duty {
   need: Need,
   parts: List<Part>,
   note: Note,
+  known_by: Set<Name> = Set(),  // those who have learned this duty by itself, unless it's a lift
+  cleared: Set<(Name, Name)> = Set(),  // each base and flyer who may do this lift together
 } where parts.size == if kind is :lift { 2 } else { 1 }
 
 pub data Show {
@@ -50,6 +52,34 @@ pub data Show {
   crossings: Map<(Name, Name), Seconds>,
   scenes: Map<Name, Scene>,
   duties: List<Duty>,  // in the order that they start
+}
+
+// Who does each part of a duty. It's empty if nobody does.
+pub type Cast = List<Name>
+
+pub fn Duty.usual_cast(self) -> Cast { @parts.map(part => part.track) }
+
+// Every cast that could do a duty, if they were in and had the time.
+pub fn Show.casts_for(self, duty: Duty) -> List<Cast> {
+  var casts = List<Cast>()
+  if duty.kind is :lift {
+    for (base, flyer) in duty.cleared { casts.push([base, flyer]) }
+    return casts
+  }
+
+  track = duty.parts[0].track
+  for name, performer in @performers {
+    if name == track or performer.tracks.has(track) or duty.known_by.has(name) {
+      casts.push([name])
+    }
+  }
+
+  casts
+}
+
+// A spare performer, or swing, has no track of their own.
+pub fn Show.is_spare(self, performer: Name) -> Bool {
+  @duties.all(duty => duty.parts.all(part => part.track != performer))
 }
 
 pub fn Duty.heading(self) -> Text {

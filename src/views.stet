@@ -1,8 +1,16 @@
 // What the captain is shown.
 import ./reply { Reply }
-import ./show { Name, Show }
+import ./show { Duty, Name, Show }
 
-pub fn cast(show: Show) -> Reply { Reply { lines: show.performers.map((name, _) => "{name}") } }
+pub fn cast(show: Show) -> Reply {
+  lines = show.performers.map((name, performer) => {
+    spare = if show.is_spare(name) { " (spare)" } else { "" }
+    tracks = performer.tracks.keys().sorted().join(", ")
+    if tracks.is_empty() { "{name}{spare}" } else { "{name}{spare} knows {tracks}" }
+  })
+
+  Reply { lines }
+}
 
 pub fn track(show: Show, performer: Name) -> Reply {
   lines = show.duties.filter_map(duty => {
@@ -10,4 +18,8 @@ pub fn track(show: Show, performer: Name) -> Reply {
   })
 
   Reply { lines }
+}
+
+pub fn who(show: Show, duty: Duty) -> Reply {
+  Reply { lines: show.casts_for(duty).map(names => names.join(" lifting ")) }
 }
