@@ -57,6 +57,11 @@ pub data Show {
 // Who does each part of a duty. It's empty if nobody does.
 pub type Cast = List<Name>
 
+// Who does each duty in one performance.
+pub data Plan { casts: Map<Name, Cast> = Map() }
+
+pub fn Plan.cast(self, duty: Duty) -> [Name] { @casts.get(duty.name) else [] }
+
 pub fn Duty.usual_cast(self) -> Cast { @parts.map(part => part.track) }
 
 // Every cast that could do a duty, if they were in and had the time.
@@ -80,6 +85,19 @@ pub fn Show.casts_for(self, duty: Duty) -> List<Cast> {
 // A spare performer, or swing, has no track of their own.
 pub fn Show.is_spare(self, performer: Name) -> Bool {
   @duties.all(duty => duty.parts.all(part => part.track != performer))
+}
+
+// The seconds that it takes to change and cross between two parts, one after the other. It's none
+// if nobody has timed that.
+pub fn Show.turnaround(self, first: Part, second: Part) -> Int? {
+  var seconds = 0
+  if first.costume != second.costume {
+    seconds += (try @costumes.get(first.costume)).to_take_off
+    seconds += (try @costumes.get(second.costume)).to_put_on
+  }
+
+  if first.to != second.from { seconds += try @crossings.get((first.to, second.from)) }
+  seconds
 }
 
 pub fn Duty.heading(self) -> Text {

@@ -1,0 +1,196 @@
+// What makes a plan safe to perform, and a check that's proved to accept only such plans. The
+// planner isn't proved, so everything that it proposes goes through this check.
+import ./show { Duty, Name, Part, Plan, Show }
+
+// ## The rules
+
+pub spec fn is_safe(show: Show, absent: Set<Name>, plan: Plan) -> Bool {
+  all_cast_properly(show, absent, plan)
+    and nobody_is_in_two_places(show, plan)
+    and everybody_has_time(show, plan)
+}
+
+// A duty goes whole to people who are in and know it, or else to nobody.
+spec fn all_cast_properly(show: Show, absent: Set<Name>, plan: Plan) -> Bool {
+  every duty in show.duties {
+    plan.cast(duty).size == 0 or is_proper_cast(show, absent, duty, plan.cast(duty))
+  }
+}
+
+spec fn is_proper_cast(show: Show, absent: Set<Name>, duty: Duty, cast: [Name]) -> Bool {
+  cast.size == duty.parts.size
+    and (every performer in cast { not absent.has(performer) })
+    and if duty.kind is :lift {
+      cast[0] != cast[1] and duty.cleared.has((cast[0], cast[1]))
+    } else {
+      cast[0] == duty.parts[0].track
+        or duty.known_by.has(cast[0])
+        or (show.performers.get(cast[0]) is some(cover) and cover.tracks.has(duty.parts[0].track))
+    }
+}
+
+spec fn nobody_is_in_two_places(show: Show, plan: Plan) -> Bool {
+  every j, second in show.duties {
+    every i in 0..j {
+      first = show.duties[i]
+      overlaps = first.span.start < second.span.end and second.span.start < first.span.end
+      every performer in plan.cast(second) { not (overlaps and plan.cast(first).has(performer)) }
+    }
+  }
+}
+
+spec fn everybody_has_time(show: Show, plan: Plan) -> Bool {
+  every first in show.duties {
+    every second in show.duties {
+      every a, leaving in plan.cast(first) {
+        every b, entering in plan.cast(second) {
+          if leaving == entering and comes_next(show, plan, entering, first, second) {
+            has_time(show, first, a, second, b)
+          }
+        }
+      }
+    }
+  }
+}
+
+// Only a performer's next duty counts, since it may itself take them across the stage.
+spec fn comes_next(show: Show, plan: Plan, performer: Name, first: Duty, second: Duty) -> Bool {
+  first.span.start < second.span.start and every other in show.duties {
+    not (first.span.start < other.span.start < second.span.start
+      and plan.cast(other).has(performer))
+  }
+}
+
+spec fn has_time(show: Show, first: Duty, a: Int, second: Duty, b: Int) -> Bool {
+  leaving = first.parts.get(a) else return false
+  entering = second.parts.get(b) else return false
+  is_long_enough(show, leaving, entering, second.span.start - first.span.end)
+}
+
+spec fn is_long_enough(show: Show, first: Part, second: Part, gap: Int) -> Bool {
+  timed = show.crossings.get((first.to, second.from))
+  if first.to != second.from and timed is none { return false }
+  crossing = if first.to == second.from { 0 } else { timed else 0 }
+
+  if first.costume == second.costume { return gap >= crossing }
+  worn = show.costumes.get(first.costume) else return false
+  next = show.costumes.get(second.costume) else return false
+  gap >= worn.to_take_off + next.to_put_on + crossing
+}
+
+// ## The check
+
+pub fn passes(show: Show, absent: Set<Name>, plan: Plan) -> Bool {
+  claim if result { is_safe(show, absent, plan) }
+
+  if not (casts_pass(show, absent, plan) and order_passes(show, plan) and gaps_pass(show, plan)) {
+    return false
+  }
+
+  proof order_rules_out_overlaps(show, plan)
+  proof neighbors_are_enough(show, plan)
+  true
+}
+
+fn casts_pass(show: Show, absent: Set<Name>, plan: Plan) -> Bool {
+  claim result == all_cast_properly(show, absent, plan)
+
+  show.duties.all(duty => cast_passes(show, absent, duty, plan.cast(duty)))
+}
+
+fn cast_passes(show: Show, absent: Set<Name>, duty: Duty, cast: [Name]) -> Bool {
+  claim result == (cast.size == 0 or is_proper_cast(show, absent, duty, cast))
+
+  if cast.any(performer => absent.has(performer)) { return false }
+  track = duty.parts[0].track
+  match cast {
+    [] => true
+    [base, flyer] if duty.kind is :lift => base != flyer and duty.cleared.has((base, flyer))
+    [name] if duty.kind is not :lift => name == track
+      or duty.known_by.has(name)
+      or (show.performers.get(name)?.tracks.has(track) else false)
+    else => false
+  }
+}
+
+fn order_passes(show: Show, plan: Plan) -> Bool {
+  claim result == is_in_order(show, plan)
+
+  every j in 0..show.duties.size {
+    every i in 0..j { pair_passes(plan, show.duties[i], show.duties[j]) }
+  }
+}
+
+fn pair_passes(plan: Plan, first: Duty, second: Duty) -> Bool {
+  claim result == pair_is_in_order(plan, first, second)
+
+  first.span.end <= second.span.start
+    or plan.cast(second).all(performer => not plan.cast(first).has(performer))
+}
+
+fn gaps_pass(show: Show, plan: Plan) -> Bool {
+  claim if result { all_arrive_in_time(show, plan) }
+
+  every at, duty in show.duties {
+    every position in 0..plan.cast(duty).size { arrival_passes(show, plan, at, position) }
+  }
+}
+
+fn arrival_passes(show: Show, plan: Plan, at: Int, position: Int) -> Bool {
+  claim if result { arrives_in_time(show, plan, at, position) }
+
+  second = show.duties[at]
+  performer = plan.cast(second)[position]
+  previous =
+    show.duties[..at].find_last_where(duty => plan.cast(duty).has(performer)) else return true
+  first = show.duties[previous]
+  every earlier_position, name in plan.cast(first) {
+    name != performer
+      or (show.turnaround(first.parts[earlier_position], second.parts[position]) is some(needed)
+        and first.span.end + needed <= second.span.start)
+  }
+}
+
+// ## Why the check is enough
+// The rules go by the clock, and the check goes by positions in the running order.
+
+spec fn is_in_order(show: Show, plan: Plan) -> Bool {
+  every j in 0..show.duties.size {
+    every i in 0..j { pair_is_in_order(plan, show.duties[i], show.duties[j]) }
+  }
+}
+
+spec fn pair_is_in_order(plan: Plan, first: Duty, second: Duty) -> Bool {
+  first.span.end <= second.span.start
+    or every performer in plan.cast(second) { not plan.cast(first).has(performer) }
+}
+
+spec fn all_arrive_in_time(show: Show, plan: Plan) -> Bool {
+  every at, duty in show.duties {
+    every position in 0..plan.cast(duty).size { arrives_in_time(show, plan, at, position) }
+  }
+}
+
+spec fn arrives_in_time(show: Show, plan: Plan, at: Int, position: Int) -> Bool {
+  second = show.duties.get(at) else return false
+  performer = plan.cast(second).get(position) else return false
+  every i in 0..at {
+    first = show.duties[i]
+    every a, leaving in plan.cast(first) {
+      if leaving == performer
+          and (every k in i + 1..at { not plan.cast(show.duties[k]).has(performer) }) {
+        has_time(show, first, a, second, position)
+      }
+    }
+  }
+}
+
+proof fn order_rules_out_overlaps(show: Show, plan: Plan) {
+  require is_in_order(show, plan)
+  claim nobody_is_in_two_places(show, plan)
+}
+
+proof fn neighbors_are_enough(show: Show, plan: Plan) {
+  require is_in_order(show, plan), all_arrive_in_time(show, plan)
+  claim everybody_has_time(show, plan)
+}
