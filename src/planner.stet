@@ -1,0 +1,194 @@
+// Proposes who does each duty tonight.
+//
+// It works as a captain would. It gives an open duty to someone, and if that makes a clash, mends
+// it with another move, and so on. Shorter chains of moves are tried first, so few people are
+// disturbed. Every way to mend a clash is tried, so a search that finishes has missed nothing.
+import ./board { Board, Call, Choice, Clash, Move, Rank }
+import ./show { Duty, Name, Plan, Show }
+
+// The work that one pass over the open duties may do, in calls and choices that it looks at. The
+// problem is NP-hard, so a search has to be able to give up.
+const effort_per_pass = 4_000_000
+
+pub data Split {
+  plan: Plan = Plan {},
+  gave_up_on: Set<Name> = Set(),  // open duties for which a longer search might find cover
+}
+
+// A search either covers a duty by any moves, or returns one to its usual cast by moves that all do
+// the same.
+type Goal = cover(Rank) | restore
+
+pub fn propose(
+  show: Show,
+  absent: Set<Name>,
+  earlier: Plan,
+  effort: Int = effort_per_pass,
+) -> Split {
+  spares = Set.of(show.performers.keys().filter(name => show.is_spare(name)))
+  choices = show.duties.map(duty => choices_for(show, absent, spares, duty))
+  ranks = show.duties.map(duty => rank_of(duty))
+  var board = Board(show, choices, ranks, earlier), gave_up_on = Set<Name>()
+
+  _ = run_pass(edit board, :restore, effort)
+  for rank in reverse Rank.all {
+    gave_up_on.extend(run_pass(edit board, :cover(rank), effort))
+  }
+
+  // A later move may have made an earlier one unnecessary.
+  _ = run_pass(edit board, :restore, effort)
+
+  plan = board.plan()
+  gave_up_on.retain(name => not plan.casts.has(name))
+  Split { plan, gave_up_on }
+}
+
+fn rank_of(duty: Duty) -> Rank {
+  if duty.need is :essential { :essential } else { :optional }
+}
+
+// The usual cast costs nothing, and a spare costs less than someone with a track of their own.
+fn choices_for(show: Show, absent: Set<Name>, spares: Set<Name>, duty: Duty) -> List<Choice> {
+  var choices = List<Choice>()
+  for cast in show.casts_for(duty) {
+    if cast.any(name => absent.has(name)) { continue }
+    var cost = 0
+    for part, name in cast {
+      if name != duty.parts[part].track {
+        cost += if spares.has(name) { 2 } else { 3 }
+      }
+    }
+
+    choices.push(Choice { cast, cost })
+  }
+
+  choices
+}
+
+// Searches for each duty that the goal applies to, and returns those that it gave up on. Each gets
+// an even share of the effort that's left, so a hopeless one can't starve the rest.
+fn run_pass(edit board: Board, goal: Goal, effort: Int) -> List<Name> {
+  duties = List.filled_by(board.ranks.size, at => at).filter(at => is_wanted(board, goal, at))
+  var effort_left = effort, gave_up_on = List<Name>()
+  for done, duty in duties {
+    if not is_wanted(board, goal, duty) { continue }
+    share = effort_left / (duties.size - done)
+    var search = Search { goal, effort_left: share }
+    if search.run(edit board, duty) is :gave_up { gave_up_on.push(board.show.duties[duty].name) }
+    effort_left -= share - search.effort_left
+  }
+
+  gave_up_on
+}
+
+fn is_wanted(board: Board, goal: Goal, duty: Int) -> Bool {
+  match goal {
+    :cover(rank) => board.ranks[duty] == rank and board.chosen[duty] is none
+    :restore => board.choices[duty].find_where(choice => choice.cost == 0) is some(usual)
+      and board.chosen[duty] != usual
+  }
+}
+
+type Search {
+  goal: Goal,
+  effort_left: Int,
+  undos: List<Move> = [],  // for the chain of moves so far, in which no duty moves twice
+  was_cut_short: Bool = false,
+}
+
+type Outcome = found | impossible | gave_up
+
+// The board is left as it was unless a chain is found.
+fn Search.run(edit self, edit board: Board, duty: Int) -> Outcome {
+  first_moves = @moves_of(board, duty).filter(move => move.choice is not none)
+  var max_moves = 1
+  while @effort_left > 0 {
+    @was_cut_short = false
+    if @try_each(edit board, first_moves, max_moves) { return :found }
+    if not @was_cut_short { return :impossible }
+    max_moves += max(1, max_moves / 3)
+  }
+
+  :gave_up
+}
+
+// Returns true if one of these moves begins a chain that leaves no clash.
+fn Search.try_each(edit self, edit board: Board, take moves: List<Move>, max_moves: Int) -> Bool {
+  moves.sort_by(move => cost_of(board, move))
+  for move in moves {
+    if @effort_left <= 0 {
+      @was_cut_short = true
+      return false
+    }
+
+    undo = board.make(move)
+    @undos.push(undo)
+    if @mend(edit board, max_moves) { return true }
+    _ = @undos.pop()
+    _ = board.make(undo)
+  }
+
+  false
+}
+
+fn cost_of(board: Board, move: Move) -> Int {
+  board.choices[move.duty][move.choice else return Int.max_value()].cost
+}
+
+fn Search.mend(edit self, edit board: Board, max_moves: Int) -> Bool {
+  clash = @find_clash(board) else return true
+  if @undos.size >= max_moves {
+    @was_cut_short = true
+    return false
+  }
+
+  @try_each(edit board, @remedies(board, clash), max_moves)
+}
+
+fn Search.find_clash(edit self, board: Board) -> Clash? {
+  for undo in reverse @undos {
+    @effort_left -= 4
+    if board.clash_near(undo) is some(clash) { return clash }
+  }
+
+  none
+}
+
+// A clash ends if either duty is recast, or if the performer is given another in between that takes
+// them where they need to be.
+fn Search.remedies(edit self, board: Board, clash: Clash) -> List<Move> {
+  var moves = @moves_of(board, clash.first.duty)
+  moves.append(@moves_of(board, clash.second.duty))
+  deadline = board.show.duties[clash.second.duty].span.start
+  free_from = board.show.duties[clash.first.duty].span.end
+  for duty in clash.first.duty + 1..clash.second.duty {
+    @effort_left -= 1
+    span = board.show.duties[duty].span
+    if span.start < free_from or span.end > deadline { continue }
+    for move in @moves_of(board, duty) {
+      part = move.cast(board.choices).find(clash.performer) else continue
+      if board.can_follow(clash.first, Call { duty, part }) { moves.push(move) }
+    }
+  }
+
+  moves
+}
+
+// The moves of one duty that the goal allows.
+fn Search.moves_of(edit self, board: Board, duty: Int) -> List<Move> {
+  @effort_left -= 1 + board.choices[duty].size
+  if @undos.any(undo => undo.duty == duty) { return [] }
+
+  var moves = List<Move>()
+  for at, choice in board.choices[duty] {
+    if board.chosen[duty] != at and (@goal is :cover(_) or choice.cost == 0) {
+      moves.push(Move { duty, choice: at })
+    }
+  }
+
+  if @goal is :cover(rank) and Int(board.ranks[duty]) < Int(rank) {
+    moves.push(Move { duty, choice: none })
+  }
+
+  moves
+}
