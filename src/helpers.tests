@@ -1,7 +1,9 @@
 // Drives the commands as a captain's connection does, but with no network or disk.
+import random
 import ./commands
 import ./protocol
 import ./reply { Reply }
+import ./show { Name, clock }
 import ./state { State }
 
 pub fn send(edit state: State, line: Str) -> Text {
@@ -46,4 +48,43 @@ pub fn company_with(script: Str) -> State {
     """)
   send_all(edit state, script)
   state
+}
+
+pub const company: List<Name> = ["ann", "bea", "cal", "sam"]
+
+pub fn pick(edit rng: random.Rng, words: Str) -> Text {
+  options = words.words().list()
+  options[rng.below(options.size)]
+}
+
+// A script of duties called d0, d1 and so on, which are close enough together to clash often.
+pub fn random_duties(edit rng: random.Rng, count: Int) -> Text {
+  var script = ""
+  for number in 0..count {
+    start = 5 * rng.below(5 * count)
+    span = "{clock(start)}-{clock(start + 5 + 5 * rng.below(4))}"
+    common = "d{number} ball {span} {pick(edit rng, "essential optional")}"
+    var names = copy company
+    rng.shuffle(edit names[..3])  // sam stays spare.
+    part = random_part(edit rng, names[0])
+    if rng.below(4) > 0 {
+      script.add("LINE {common} {part}\n")
+      for name in company {
+        if rng.below(2) == 0 { script.add("KNOWS {name} DUTY d{number}\n") }
+      }
+    } else {
+      script.add("LIFT {common} {part} {random_part(edit rng, names[1])}\n")
+      for _ in 0..3 {
+        script.add("CLEAR d{number} {names[0]} {names[1]}\n")
+        rng.shuffle(edit names)
+      }
+    }
+  }
+
+  script + "KNOWS sam TRACK {pick(edit rng, "ann bea cal")}"
+}
+
+fn random_part(edit rng: random.Rng, track: Str) -> Text {
+  places = "left left left left right right right right balcony"
+  "{track} {pick(edit rng, "coat coat gown")} {pick(edit rng, places)} {pick(edit rng, places)}"
 }

@@ -1,4 +1,5 @@
-import ./helpers { company_with }
+import random
+import ./helpers { company, company_with, random_duties }
 import ./safety
 
 // Returns the proposal as "duty=performer lift=base+flyer".
@@ -58,4 +59,71 @@ test "a cover may be given a dash across the stage when there's no time to go ro
     KNOWS ann TRACK cal
     """
   expect split(script, ["bea"]) == "hello=ann dash=ann goodbye=ann"
+}
+
+// Tries every performer in every part, with none of the planner's help.
+fn all_safe_plans(show: Show, absent: Set<Name>) -> List<Plan> {
+  var casts = List<List<Name>>(), plans: List<Plan> = [Plan {}]
+  for first in company {
+    casts.push([first])
+    for second in company { casts.push([first, second]) }
+  }
+
+  for duty in show.duties {
+    without = copy plans
+    for cast in casts {
+      if safety.passes(show, absent, with_cast(Plan {}, duty, cast)) {
+        plans.append(without.map(plan => with_cast(plan, duty, cast)))
+      }
+    }
+  }
+
+  plans.filter(plan => safety.passes(show, absent, plan))
+}
+
+fn with_cast(take plan: Plan, duty: Duty, cast: List<Name>) -> Plan {
+  plan.casts[duty.name] = cast
+  plan
+}
+
+test "a duty is left open only if covering it would cost one that matters as much" (seed: u32) {
+  var rng = random.new(seed), earlier = Plan {}
+  tonight = company_with(random_duties(edit rng, 5)).book.show()
+  for _ in 0..3 {
+    absent = Set.of(company.filter(_ => rng.below(4) == 0))
+    Split { plan, gave_up_on } = propose(tonight, absent, earlier)
+    expect safety.passes(tonight, absent, plan) and gave_up_on.is_empty()
+
+    covered = tonight.duties.filter(duty => plan.casts.has(duty.name))
+    rivals = all_safe_plans(tonight, absent)
+    for open in tonight.duties.filter(duty => not plan.casts.has(duty.name)) {
+      wanted = covered.filter(duty => duty.need is :essential or open.need is :optional) + [open]
+      expect not rivals.any(rival => wanted.all(duty => rival.casts.has(duty.name)))
+    }
+
+    earlier = plan
+  }
+}
+
+test "when everyone is back, so is the usual show, if it's safe" (seed: u32) {
+  var rng = random.new(seed)
+  tonight = company_with(random_duties(edit rng, 4)).book.show()
+  usual = Plan { casts: Map.of(tonight.duties, duty => (duty.name, duty.usual_cast())) }
+  if not safety.passes(tonight, Set(), usual) { return }
+  for name in company {
+    earlier = propose(tonight, Set.of([name]), Plan {}).plan
+    expect propose(tonight, Set(), earlier).plan == usual
+  }
+}
+
+test "a search that's stopped at any point leaves a safe plan" (seed: u32, effort: u8) {
+  var rng = random.new(seed)
+  tonight = company_with(random_duties(edit rng, 12)).book.show()
+  absent = Set.of([company[0]])
+  expect safety.passes(tonight, absent, propose(tonight, absent, Plan {}, Int(effort) * 4).plan)
+}
+
+test "a search that gives up says so" {
+  tonight = company_with("LINE toast ball 0:00-1:00 essential ann coat left left").book.show()
+  expect propose(tonight, Set(), Plan {}, effort: 0).gave_up_on.has("toast")
 }
