@@ -5,9 +5,14 @@ import ./show { Costume, Duty, Kind, Name, Need, Note, Part, Scene, Seconds, Spa
 
 pub type Request = query(Query) | command(Command)
 
-pub type Query = help | cast | track(Name) | who(duty: Name)
+pub type Query = help | cast | track(Name) | who(duty: Name) | overview | review(scene: Name)
 
-pub type Command = | edit_book(book.Edit)
+pub type Command =
+  | edit_book(book.Edit)
+  | begin_night(Name)
+  | mark_out(List<Name>)
+  | mark_in(List<Name>)
+  | propose
 
 const duty_usage = "name scene m:ss-m:ss essential|optional"
 
@@ -28,6 +33,11 @@ pub const usages: List<Text> = [
   "CAST",
   "TRACK performer",
   "WHO duty",
+  "NIGHT name",
+  "OUT performer...",
+  "IN performer...",
+  "PROPOSE",
+  "REVIEW [scene]",
   "HELP",
   "QUIT",
 ]
@@ -49,6 +59,7 @@ pub fn parse(line: [u8]) -> Request {
   verb = (words.first() else "").upper_ascii()
   arguments = words[min(1, words.size)..]
   if parse_edit(verb, arguments) is some(change) { return :command(:edit_book(change)) }
+  if parse_command(verb, arguments) is some(command) { return :command(command) }
   if parse_query(verb, arguments) is some(query) { return :query(query) }
 
   usage = usages.first_where(usage => usage.cut(' ').0 == verb)
@@ -103,8 +114,18 @@ fn parse_duty(kind: Kind, words: [Str]) -> Duty? {
 }
 
 fn parse_part(words: [Str]) -> Part {
-  names = words.map(word => parse_name(word))
+  names = parse_names(words)
   Part { track: names[0], costume: names[1], from: names[2], to: names[3] }
+}
+
+fn parse_command(verb: Str, arguments: [Str]) -> Command? {
+  match (verb, arguments) {
+    ("NIGHT", [name]) => :begin_night(parse_name(name))
+    ("OUT", [_, ..]) => :mark_out(parse_names(arguments))
+    ("IN", [_, ..]) => :mark_in(parse_names(arguments))
+    ("PROPOSE", []) => :propose
+    else => none
+  }
 }
 
 fn parse_query(verb: Str, arguments: [Str]) -> Query? {
@@ -113,6 +134,8 @@ fn parse_query(verb: Str, arguments: [Str]) -> Query? {
     ("CAST", []) => :cast
     ("TRACK", [name]) => :track(parse_name(name))
     ("WHO", [name]) => :who(parse_name(name))
+    ("REVIEW", []) => :overview
+    ("REVIEW", [scene]) => :review(parse_name(scene))
     else => none
   }
 }
@@ -121,6 +144,8 @@ fn parse_name(word: Str) -> Name {
   Name.of(word.lower_ascii())
     else fail Refusal(:usage, "a name is 1 to 32 letters from a to z, digits and hyphens")
 }
+
+fn parse_names(words: [Str]) -> List<Name> { words.map(word => parse_name(word)) }
 
 fn parse_note(words: [Str]) -> Note {
   Note.of(words.join(" "))

@@ -12,6 +12,7 @@ pub type Code =
   | denied   // The client hasn't signed in as someone who may do that.
   | missing  // Nothing has that name.
   | exists   // The name is taken.
+  | stale    // The proposal is out of date.
   | full     // A limit on the size of the show has been reached.
 
 // A refused command changes nothing.

@@ -64,6 +64,10 @@ pub fn Plan.cast(self, duty: Duty) -> [Name] { @casts.get(duty.name) else [] }
 
 pub fn Duty.usual_cast(self) -> Cast { @parts.map(part => part.track) }
 
+pub fn Show.usual_plan(self) -> Plan {
+  Plan { casts: Map.of(@duties, duty => (duty.name, duty.usual_cast())) }
+}
+
 // Every cast that could do a duty, if they were in and had the time.
 pub fn Show.casts_for(self, duty: Duty) -> List<Cast> {
   var casts = List<Cast>()
@@ -99,6 +103,8 @@ pub fn Show.turnaround(self, first: Part, second: Part) -> Int? {
   if first.to != second.from { seconds += try @crossings.get((first.to, second.from)) }
   seconds
 }
+
+pub fn cast_text(cast: [Name]) -> Text { cast.join(" lifting ") }
 
 pub fn Duty.heading(self) -> Text {
   "{clock(@span.start)}-{clock(@span.end)} {@kind.name} {@name}"

@@ -2,8 +2,9 @@
 import server/saved_state
 import server/store
 import ./book { Book }
+import ./night { Night }
 
-pub type State { pub readonly book: Book = Book.new() }
+pub type State { pub readonly book: Book = Book.new(), pub night: Night = Night.new() }
 pub State is store.Tables
 
 pub State is saved_state.Stored {
@@ -14,4 +15,8 @@ pub const database = saved_state.Database<State>.new()
 
 pub fn State.new() -> State { State {} }
 
-pub fn State.edit_book(edit self, change: book.Edit) { @book.apply(change) }
+// This is the only way to edit the book, so no proposal outlives the facts that it was made from.
+pub fn State.edit_book(edit self, change: book.Edit) {
+  @book.apply(change)
+  @night.note_change()
+}

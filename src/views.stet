@@ -1,6 +1,7 @@
 // What the captain is shown.
+import ./night { Night }
 import ./reply { Reply }
-import ./show { Duty, Name, Show }
+import ./show { Duty, Name, Show, cast_text }
 
 pub fn cast(show: Show) -> Reply {
   lines = show.performers.map((name, performer) => {
@@ -21,5 +22,9 @@ pub fn track(show: Show, performer: Name) -> Reply {
 }
 
 pub fn who(show: Show, duty: Duty) -> Reply {
-  Reply { lines: show.casts_for(duty).map(names => names.join(" lifting ")) }
+  Reply { lines: show.casts_for(duty).map(names => cast_text(names)) }
+}
+
+pub fn absences(night: Night) -> Text {
+  "out: {if night.absent.is_empty() { "nobody" } else { night.absent.keys().sorted().join(", ") }}"
 }

@@ -1,0 +1,64 @@
+// Shows the captain a proposal.
+import ./night { Fate, Night }
+import ./reply { Reply }
+import ./show { Duty, Name, Show, cast_text }
+import ./turnarounds
+
+// A line for each scene, in running order.
+pub fn overview(show: Show, night: Night) -> Reply {
+  night.check_proposal_is_current()
+  lines = Set.of(show.duties.map(duty => duty.scene)).keys().map(name => {
+    duties = show.duties.filter(duty => duty.scene == name)
+    "{scene_heading(show, name)}: {tally(night, duties, Fate.all)}"
+  })
+
+  Reply { lines, summary: verdict(show, night) }
+}
+
+// A line for each duty, and under it any change or crossing before it that's new tonight.
+pub fn scene(show: Show, night: Night, name: Name) -> Reply {
+  if not show.scenes.has(name) { fail reply.missing("scene", name) }
+  night.check_proposal_is_current()
+  usual = show.usual_plan()
+  var lines = List<Text>()
+  for at, duty in show.duties {
+    if duty.scene != name { continue }
+    lines.push(duty_line(night, duty))
+    for performer in night.split.plan.cast(duty) {
+      turnaround =
+        turnarounds.unfamiliar(show, usual, night.split.plan, at, performer) else continue
+      lines.push("{margin("")}  {performer}: {turnaround}")
+    }
+  }
+
+  Reply { lines, summary: verdict(show, night) }
+}
+
+pub fn verdict(show: Show, night: Night) -> Text {
+  unsettled = tally(night, show.duties, [:cut_proposed, :uncovered])
+  "proposal {night.proposal_number}: {if unsettled.is_empty() { "ready" } else { unsettled }}"
+}
+
+fn scene_heading(show: Show, name: Name) -> Text {
+  title = show.scenes[name].title
+  if title.is_empty() { name } else { "{name} ({title})" }
+}
+
+fn tally(night: Night, duties: [Duty], fates: [Fate]) -> Text {
+  counts = fates.filter_map(fate => {
+    count = duties.count(duty => night.fate(duty) == fate)
+    if count > 0 { "{count} {fate.label}" } else { none }
+  })
+
+  counts.join(", ")
+}
+
+fn duty_line(night: Night, duty: Duty) -> Text {
+  fate = night.fate(duty)
+  var line = "{margin(fate.label)}{duty.heading()}: {cast_text(duty.usual_cast())}"
+  if fate is :recast { line.add(" -> {cast_text(night.split.plan.cast(duty))}") }
+  if night.split.gave_up_on.has(duty.name) { line.add(" (not every reshuffle was tried)") }
+  line
+}
+
+fn margin(label: Str) -> Text { label.pad_end(10) }

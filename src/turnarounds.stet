@@ -1,0 +1,44 @@
+// Describes what a performer has to do between one duty and their next.
+import ./show { Duty, Name, Part, Plan, Show, clock }
+
+// One performer's part in one duty.
+pub data Appearance { duty: read Duty, position: Int }
+
+fn Appearance.part(self) -> read Part { @duty.parts[@position] }
+
+pub fn appearance_in(plan: Plan, duty: Duty, performer: Name) -> Appearance? {
+  Appearance { duty, position: try plan.cast(duty).find(performer) }
+}
+
+pub fn last_appearance(plan: Plan, duties: [Duty], performer: Name) -> Appearance? {
+  appearance_in(plan, try duties.last_where(duty => plan.cast(duty).has(performer)), performer)
+}
+
+// Describes the change and the crossing before a performer's duty, unless there's nothing to do or
+// it's one that they make every night.
+pub fn unfamiliar(show: Show, usual: Plan, plan: Plan, at: Int, performer: Name) -> Text? {
+  (first, second) = try leading_to(show, plan, at, performer)
+  if leading_to(show, usual, at, performer) == (first, second) { return none }
+  if steps(first.part(), second.part()).is_empty() { return none }
+  "after {first.duty.name}, {describe(show, first, second)}"
+}
+
+fn leading_to(show: Show, plan: Plan, at: Int, performer: Name) -> (Appearance, Appearance)? {
+  second = try appearance_in(plan, show.duties[at], performer)
+  (try last_appearance(plan, show.duties[..at], performer), second)
+}
+
+pub fn describe(show: Show, first: Appearance, second: Appearance) -> Text {
+  require first.duty.span.end <= second.duty.span.start
+
+  todo = steps(first.part(), second.part()).join(" and ")
+  needed = show.turnaround(first.part(), second.part()) else return "{todo} (never timed)"
+  "{todo} (takes {clock(needed)} of {clock(second.duty.span.start - first.duty.span.end)})"
+}
+
+fn steps(first: Part, second: Part) -> List<Text> {
+  var todo = List<Text>()
+  if first.costume != second.costume { todo.push("change {first.costume} to {second.costume}") }
+  if first.to != second.from { todo.push("cross {first.to} to {second.from}") }
+  todo
+}
