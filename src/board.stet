@@ -6,7 +6,7 @@ import ./show { Cast, Duty, Name, Plan, Show }
 pub data Choice { cast: Cast, cost: Int }
 
 // A duty may be left open to make room for one of a higher rank.
-pub type Rank = optional | essential
+pub type Rank = optional | essential | given
 
 // Gives a duty one of its choices, or takes it away from everyone.
 pub data Move { duty: Int, choice: Int? }

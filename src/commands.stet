@@ -1,7 +1,9 @@
 // Carries out a captain's requests. Nothing here waits.
+import ./night { Night }
 import ./protocol { Command, Query }
-import ./reply { Reply }
+import ./reply { Refusal, Reply }
 import ./review
+import ./show { Duty, Name, Show }
 import ./state { State }
 import ./views
 
@@ -25,9 +27,10 @@ pub fn run(edit state: State, command: Command) -> Reply {
       Reply { summary: views.absences(state.night) }
     }
     :mark_in(performers) => {
+      show = state.book.show()
       for performer in performers {
         state.book.check_performer(performer)
-        state.night.mark_in(performer)
+        state.night.mark_in(show, performer)
       }
 
       Reply { summary: views.absences(state.night) }
@@ -37,7 +40,24 @@ pub fn run(edit state: State, command: Command) -> Reply {
       state.night.propose(show)
       review.overview(show, state.night)
     }
+    :give(name, cast) =>
+      rule_on(edit state, name, (night, show, duty) => night.give(show, duty, cast))
+    :cut(name) => rule_on(edit state, name, (night, show, duty) => night.cut(show, duty))
+    :undo(name) => rule_on(edit state, name, (night, show, _) => night.undo(show, name))
   }
+}
+
+fn rule_on(
+  edit state: State,
+  name: Name,
+  decide: fn(edit Night, Show, Duty) fails Refusal,
+) -> Reply {
+  duty = state.book.duty(name)
+  state.night.check_proposal_is_current()
+  show = state.book.show()
+  before = state.night.split.plan
+  decide(edit state.night, show, duty)
+  review.consequences(show, state.night, before, name)
 }
 
 pub fn answer(state: State, query: Query) -> Reply {

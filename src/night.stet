@@ -1,13 +1,14 @@
-// One performance: who is out, and what's proposed.
+// One performance: who is out, what the captain has decided, and what's proposed.
 import server/store
-import ./planner { Split }
+import ./planner { Ruling, Split }
 import ./reply { Refusal }
 import ./safety
-import ./show { Duty, Name, Show }
+import ./show { Cast, Duty, Name, Show, cast_text }
 
 pub type Night {
   pub readonly name: Name = "first-night",
   pub readonly absent: Set<Name> = Set(),
+  pub readonly rulings: Map<Name, Ruling> = Map(),  // by duty
 
   // The latest proposal. One that's out of date is kept only as the start of the next. Numbers run
   // on from night to night, so one never stands for two plans.
@@ -25,6 +26,7 @@ pub fn Night.begin(edit self, name: Name) {
   if name == @name { fail Refusal(:exists, "{name} has already begun") }
   @name = name
   @absent = Set()
+  @rulings = Map()
   @split = Split {}
   @note_change()
 }
@@ -36,11 +38,17 @@ pub fn Night.note_change(edit self) { @is_proposal_current = false }
 
 pub fn Night.mark_out(edit self, performer: Name) {
   if not @absent.add(performer) { return }
+  @rulings.retain((_, ruling) => not (ruling is :give(cast) and cast.has(performer)))
   @note_change()
 }
 
-pub fn Night.mark_in(edit self, performer: Name) {
+// Rulings on the performer's own duties lapse, since they were made to do without them.
+pub fn Night.mark_in(edit self, show: Show, performer: Name) {
   if not @absent.swap_remove(performer) { return }
+  for duty in show.duties {
+    if duty.usual_cast().has(performer) { @rulings.swap_remove(duty.name) }
+  }
+
   @note_change()
 }
 
@@ -49,7 +57,7 @@ pub fn Night.mark_in(edit self, performer: Name) {
 pub fn Night.propose(edit self, show: Show) {
   claim safety.is_safe(show, @absent, @split.plan)
 
-  split = planner.propose(show, @absent, @split.plan)
+  split = planner.propose(show, @absent, @split.plan, @rulings)
   if not safety.passes(show, @absent, split.plan) { panic("the planner made an unsafe plan") }
   @split = split
   @proposal_number += 1
@@ -66,6 +74,7 @@ pub fn Night.check_proposal_is_current(self) {
 pub table Fate | label: Str {
   usual        | "as usual"
   recast       | "recast"
+  cut          | "cut"
   cut_proposed | "TO CUT"
   uncovered    | "UNCOVERED"
 }
@@ -77,5 +86,44 @@ pub fn Night.fate(self, duty: Duty) -> Fate {
   }
 
   if duty.need is :essential { return :uncovered }
-  :cut_proposed
+  if @rulings.get(duty.name) is some(:cut) { :cut } else { :cut_proposed }
+}
+
+// ## Rulings
+// Each one makes a new proposal.
+
+pub fn Night.give(edit self, show: Show, duty: Duty, cast: Cast) {
+  if cast.size != duty.parts.size {
+    fail Refusal(:usage, "{duty.name} takes {duty.parts.size.with_noun("performer", "performers")}")
+  }
+
+  if cast.first_where(name => @absent.has(name)) is some(name) {
+    fail Refusal(:unsafe, "{name} is out")
+  }
+
+  if not show.casts_for(duty).has(cast) {
+    lack = if duty.kind is :lift { "isn't a pair that's cleared for" } else { "doesn't know" }
+    fail Refusal(:unsafe, "{cast_text(cast)} {lack} {duty.name}")
+  }
+
+  promised = @rulings.keys().filter(name => @split.plan.casts.has(name)) + [duty.name]
+  @rulings[duty.name] = :give(cast)
+  @propose(show)
+  if not promised.all(name => @split.plan.casts.has(name)) {
+    fail Refusal(:unsafe, "no way was found to fit that in with an earlier GIVE")
+  }
+}
+
+pub fn Night.cut(edit self, show: Show, duty: Duty) {
+  if duty.need is :essential { fail Refusal(:essential, "{duty.name} can't be cut") }
+  @rulings[duty.name] = :cut
+  @propose(show)
+}
+
+pub fn Night.undo(edit self, show: Show, duty: Name) {
+  if @rulings.swap_remove(duty) is none {
+    fail Refusal(:missing, "{duty} hasn't been given or cut")
+  }
+
+  @propose(show)
 }

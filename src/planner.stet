@@ -4,11 +4,14 @@
 // it with another move, and so on. Shorter chains of moves are tried first, so few people are
 // disturbed. Every way to mend a clash is tried, so a search that finishes has missed nothing.
 import ./board { Board, Call, Choice, Clash, Move, Rank }
-import ./show { Duty, Name, Plan, Show }
+import ./show { Cast, Duty, Name, Plan, Show }
 
 // The work that one pass over the open duties may do, in calls and choices that it looks at. The
 // problem is NP-hard, so a search has to be able to give up.
 const effort_per_pass = 4_000_000
+
+// What the captain has decided about a duty, which the planner can't change.
+pub type Ruling = give(Cast) | cut
 
 pub data Split {
   plan: Plan = Plan {},
@@ -23,11 +26,16 @@ pub fn propose(
   show: Show,
   absent: Set<Name>,
   earlier: Plan,
+  rulings: Map<Name, Ruling>,
   effort: Int = effort_per_pass,
 ) -> Split {
   spares = Set.of(show.performers.keys().filter(name => show.is_spare(name)))
-  choices = show.duties.map(duty => choices_for(show, absent, spares, duty))
-  ranks = show.duties.map(duty => rank_of(duty))
+  choices = show.duties.map(duty => {
+    ruling = rulings.get(duty.name)
+    choices_for(show, absent, spares, duty).filter(choice => obeys(ruling, choice.cast))
+  })
+
+  ranks = show.duties.map(duty => rank_of(duty, rulings.get(duty.name)))
   var board = Board(show, choices, ranks, earlier), gave_up_on = Set<Name>()
 
   _ = run_pass(edit board, :restore, effort)
@@ -43,7 +51,16 @@ pub fn propose(
   Split { plan, gave_up_on }
 }
 
-fn rank_of(duty: Duty) -> Rank {
+fn obeys(ruling: Ruling?, cast: [Name]) -> Bool {
+  match ruling {
+    none => true
+    some(:give(given)) => cast == given
+    some(:cut) => cast.is_empty()
+  }
+}
+
+fn rank_of(duty: Duty, ruling: Ruling?) -> Rank {
+  if ruling is some(:give(_)) { return :given }
   if duty.need is :essential { :essential } else { :optional }
 }
 

@@ -5,7 +5,7 @@ import ./safety
 // Returns the proposal as "duty=performer lift=base+flyer".
 fn split(script: Str, absent: List<Name>) -> Text {
   tonight = company_with(script).book.show()
-  plan = propose(tonight, Set.of(absent), Plan {}).plan
+  plan = propose(tonight, Set.of(absent), Plan {}, Map()).plan
   expect safety.passes(tonight, Set.of(absent), plan)
   plan.casts.map((duty, cast) => "{duty}={cast.join("+")}").join(" ")
 }
@@ -91,7 +91,7 @@ test "a duty is left open only if covering it would cost one that matters as muc
   tonight = company_with(random_duties(edit rng, 5)).book.show()
   for _ in 0..3 {
     absent = Set.of(company.filter(_ => rng.below(4) == 0))
-    Split { plan, gave_up_on } = propose(tonight, absent, earlier)
+    Split { plan, gave_up_on } = propose(tonight, absent, earlier, Map())
     expect safety.passes(tonight, absent, plan) and gave_up_on.is_empty()
 
     covered = tonight.duties.filter(duty => plan.casts.has(duty.name))
@@ -111,8 +111,8 @@ test "when everyone is back, so is the usual show, if it's safe" (seed: u32) {
   usual = Plan { casts: Map.of(tonight.duties, duty => (duty.name, duty.usual_cast())) }
   if not safety.passes(tonight, Set(), usual) { return }
   for name in company {
-    earlier = propose(tonight, Set.of([name]), Plan {}).plan
-    expect propose(tonight, Set(), earlier).plan == usual
+    earlier = propose(tonight, Set.of([name]), Plan {}, Map()).plan
+    expect propose(tonight, Set(), earlier, Map()).plan == usual
   }
 }
 
@@ -120,10 +120,14 @@ test "a search that's stopped at any point leaves a safe plan" (seed: u32, effor
   var rng = random.new(seed)
   tonight = company_with(random_duties(edit rng, 12)).book.show()
   absent = Set.of([company[0]])
-  expect safety.passes(tonight, absent, propose(tonight, absent, Plan {}, Int(effort) * 4).plan)
+  expect safety.passes(
+    tonight,
+    absent,
+    propose(tonight, absent, Plan {}, Map(), effort: Int(effort) * 4).plan,
+  )
 }
 
 test "a search that gives up says so" {
   tonight = company_with("LINE toast ball 0:00-1:00 essential ann coat left left").book.show()
-  expect propose(tonight, Set(), Plan {}, effort: 0).gave_up_on.has("toast")
+  expect propose(tonight, Set(), Plan {}, Map(), effort: 0).gave_up_on.has("toast")
 }

@@ -13,6 +13,9 @@ pub type Command =
   | mark_out(List<Name>)
   | mark_in(List<Name>)
   | propose
+  | give(duty: Name, cast: List<Name>)
+  | cut(duty: Name)
+  | undo(duty: Name)
 
 const duty_usage = "name scene m:ss-m:ss essential|optional"
 
@@ -38,6 +41,9 @@ pub const usages: List<Text> = [
   "IN performer...",
   "PROPOSE",
   "REVIEW [scene]",
+  "GIVE duty performer, or GIVE lift base flyer",
+  "CUT duty",
+  "UNDO duty",
   "HELP",
   "QUIT",
 ]
@@ -124,6 +130,9 @@ fn parse_command(verb: Str, arguments: [Str]) -> Command? {
     ("OUT", [_, ..]) => :mark_out(parse_names(arguments))
     ("IN", [_, ..]) => :mark_in(parse_names(arguments))
     ("PROPOSE", []) => :propose
+    ("GIVE", [duty, _] | [duty, _, _]) => :give(parse_name(duty), parse_names(arguments[1..]))
+    ("CUT", [duty]) => :cut(parse_name(duty))
+    ("UNDO", [duty]) => :undo(parse_name(duty))
     else => none
   }
 }

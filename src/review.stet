@@ -1,7 +1,7 @@
 // Shows the captain a proposal.
 import ./night { Fate, Night }
 import ./reply { Reply }
-import ./show { Duty, Name, Show, cast_text }
+import ./show { Duty, Name, Plan, Show, cast_text }
 import ./turnarounds
 
 // A line for each scene, in running order.
@@ -34,7 +34,15 @@ pub fn scene(show: Show, night: Night, name: Name) -> Reply {
   Reply { lines, summary: verdict(show, night) }
 }
 
-pub fn verdict(show: Show, night: Night) -> Text {
+// A line for the duty that was ruled on, and for each that changed because of it, in any scene.
+pub fn consequences(show: Show, night: Night, before: Plan, ruled_on: Name) -> Reply {
+  changed = show.duties.filter(
+    duty => duty.name == ruled_on or night.split.plan.cast(duty) != before.cast(duty)
+  )
+  Reply { lines: changed.map(duty => duty_line(night, duty)), summary: verdict(show, night) }
+}
+
+fn verdict(show: Show, night: Night) -> Text {
   unsettled = tally(night, show.duties, [:cut_proposed, :uncovered])
   "proposal {night.proposal_number}: {if unsettled.is_empty() { "ready" } else { unsettled }}"
 }
@@ -57,6 +65,16 @@ fn duty_line(night: Night, duty: Duty) -> Text {
   fate = night.fate(duty)
   var line = "{margin(fate.label)}{duty.heading()}: {cast_text(duty.usual_cast())}"
   if fate is :recast { line.add(" -> {cast_text(night.split.plan.cast(duty))}") }
+  if night.rulings.get(duty.name) is some(:give(cast)) {
+    line.add(
+      if fate is :usual | :recast {
+        " (given)"
+      } else {
+        " (given to {cast_text(cast)}, which no longer works)"
+      }
+    )
+  }
+
   if night.split.gave_up_on.has(duty.name) { line.add(" (not every reshuffle was tried)") }
   line
 }
