@@ -8,7 +8,7 @@ test "a track lists a performer's duties in running order" {
     """)
   expect send(edit state, "TRACK ann") == """
       1:05-1:30 line toast (ball), left to right in coat: À votre santé!
-      12:00-12:20 lift swan as flyer (ball), right to left in gown
+      12:00-12:20 lift swan (ball), lifted by cal, right to left in gown
     OK
     """
 }

@@ -44,6 +44,10 @@ pub fn run(edit state: State, command: Command) -> Reply {
       rule_on(edit state, name, (night, show, duty) => night.give(show, duty, cast))
     :cut(name) => rule_on(edit state, name, (night, show, duty) => night.cut(show, duty))
     :undo(name) => rule_on(edit state, name, (night, show, _) => night.undo(show, name))
+    :publish(number) => {
+      state.night.publish(state.book.show(), number)
+      Reply { summary: views.publication(state.night) }
+    }
   }
 }
 
@@ -71,5 +75,10 @@ pub fn answer(state: State, query: Query) -> Reply {
     :who(duty) => views.who(state.book.show(), state.book.duty(duty))
     :overview => review.overview(state.book.show(), state.night)
     :review(scene) => review.scene(state.book.show(), state.night, scene)
+    :sheet(performer) => {
+      state.book.check_performer(performer)
+      views.sheet(state.night, performer)
+    }
+    :status => views.status(state.night)
   }
 }

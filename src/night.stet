@@ -1,9 +1,14 @@
-// One performance: who is out, what the captain has decided, and what's proposed.
+// One performance: who is out, what the captain has decided, what's proposed and what's published.
 import server/store
 import ./planner { Ruling, Split }
 import ./reply { Refusal }
 import ./safety
-import ./show { Cast, Duty, Name, Show, cast_text }
+import ./sheets { Sheet }
+import ./show { Cast, Duty, Name, Plan, Show, cast_text }
+
+// The proposal that was last published. It's on hold once the facts that it was checked against
+// have changed.
+pub data Edition { number: Int, is_on_hold: Bool = false }
 
 pub type Night {
   pub readonly name: Name = "first-night",
@@ -15,6 +20,9 @@ pub type Night {
   pub readonly split: Split = Split {},
   pub readonly proposal_number: Int = 0,
   pub readonly is_proposal_current: Bool = false,
+
+  pub readonly edition: Edition? = none,
+  pub readonly sheets: store.Table<Name, Sheet> = store.Table(),
 }
 
 pub Night is store.Tables
@@ -28,11 +36,16 @@ pub fn Night.begin(edit self, name: Name) {
   @absent = Set()
   @rulings = Map()
   @split = Split {}
+  @edition = none
+  @sheets.clear()
   @note_change()
 }
 
 // Call this when the book or the absences change.
-pub fn Night.note_change(edit self) { @is_proposal_current = false }
+pub fn Night.note_change(edit self) {
+  @is_proposal_current = false
+  if edit @edition is some(edition) { edition.is_on_hold = true }
+}
 
 // ## Absences
 
@@ -126,4 +139,54 @@ pub fn Night.undo(edit self, show: Show, duty: Name) {
   }
 
   @propose(show)
+}
+
+// ## Publishing
+
+// `number` is the proposal that the captain reviewed, which another console may since have
+// replaced.
+pub fn Night.publish(edit self, show: Show, number: Int) {
+  // Sheets are only written from a plan that's safe, in which every duty is covered unless it's
+  // optional and the captain has cut it.
+  claim before sheets.write_all(staged, absent, plan) {
+    safety.is_safe(staged, absent, plan) and is_settled(staged, old @rulings, plan)
+  }
+
+  @check_publishable(show, number)
+  written = sheets.write_all(show, @absent, @split.plan)
+  @sheets.clear()
+  for performer, sheet in written { @sheets.put(performer, sheet) }
+
+  @edition = Edition { number }
+}
+
+spec fn is_settled(show: Show, rulings: Map<Name, Ruling>, plan: Plan) -> Bool {
+  every duty in show.duties {
+    plan.cast(duty).size > 0 or (duty.need is :optional and rulings.get(duty.name) is some(:cut))
+  }
+}
+
+fn Night.check_publishable(self, show: Show, number: Int) {
+  claim if succeeds { @is_proposal_current and number == @proposal_number }
+  claim if succeeds { safety.is_safe(show, @absent, @split.plan) }
+  claim if succeeds { is_settled(show, @rulings, @split.plan) }
+
+  @check_proposal_is_current()
+  if number != @proposal_number {
+    fail Refusal(:stale, "the latest proposal is {@proposal_number}, so REVIEW that")
+  }
+
+  if show.duties.any(duty => @fate(duty) is :uncovered) {
+    fail Refusal(:essential, "nobody covers {@list(show, :uncovered)}")
+  }
+
+  if show.duties.any(duty => @fate(duty) is :cut_proposed) {
+    fail Refusal(:unapproved, "CUT or GIVE {@list(show, :cut_proposed)}")
+  }
+
+  if not safety.passes(show, @absent, @split.plan) { panic("a current proposal is unsafe") }
+}
+
+fn Night.list(self, show: Show, fate: Fate) -> Text {
+  show.duties.filter(duty => @fate(duty) == fate).map(duty => duty.name).join(", ")
 }

@@ -102,3 +102,62 @@ test "a lift that was given is taken back when its pair is no longer cleared" {
   send_all(edit state, "OUT sam")
   expect send(edit state, "PROPOSE").ends_with("ready")
 }
+
+test "nothing is published with an essential duty uncovered, or a cut unapproved" {
+  var state = ball()
+  send_all(edit state, "OUT ann bea sam\nPROPOSE")
+  expect send(edit state, "PUBLISH 1") == "ERR essential nobody covers toast, swan"
+  send_all(edit state, "IN sam")
+  expect send(edit state, "PUBLISH 1").starts_with("ERR stale")
+  send_all(edit state, "PROPOSE")
+  expect send(edit state, "PUBLISH 2") == "ERR unapproved CUT or GIVE tray"
+  send_all(edit state, "CUT tray")
+  expect send(edit state, "PUBLISH 2") == "ERR stale the latest proposal is 3, so REVIEW that"
+  expect send(edit state, "SHEET sam") == "OK sam, first-night: nothing is published yet"
+  expect send(edit state, "PUBLISH 3") == "OK published: 3, with sheets for cal, sam"
+}
+
+test "a sheet has a performer's covers, partners, lost duties and new turnarounds" {
+  var state = ball()
+  send_all(edit state, "OUT ann\nPROPOSE\nGIVE tray bea\nCUT lamp\nPUBLISH 3")
+  expect send(edit state, "SHEET cal") == """
+      SKIP    0:00-0:20 prop lamp (arrival): it's cut
+      PARTNER 5:00-5:20 lift swan (ball), lifting sam, left to left in coat
+    OK cal, first-night: plan 3
+    """
+  expect send(edit state, "SHEET bea").starts_with("  Your track is as usual.\nOK")
+  expect send(edit state, "SHEET ann").starts_with("  You're marked out.\nOK")
+
+  send_all(edit state, "KNOWS sam DUTY lamp\nPROPOSE\nGIVE lamp sam\nPUBLISH 5")
+  expect send(edit state, "SHEET sam") == """
+      COVER   0:00-0:20 prop lamp (arrival) for cal, left to left in coat
+      BETWEEN after lamp, change coat to gown and cross left to right (takes 1:15 of 1:40)
+      COVER   2:00-2:30 line toast (ball) for ann, right to right in gown: To the bride!
+      COVER   5:00-5:20 lift swan (ball) for ann, lifted by cal, right to right in gown
+    OK sam, first-night: plan 5
+    """
+}
+
+test "published sheets go on hold when the facts change, and are gone the next night" {
+  var state = ball()
+  send_all(edit state, "OUT ann\nPROPOSE\nPUBLISH 1")
+  published = send(edit state, "SHEET cal")
+  send_all(edit state, "CUT lamp")
+  expect send(edit state, "SHEET cal") == published
+
+  send_all(
+    edit state,
+    each("OUT bea", "IN ann", "UNCLEAR swan cal sam", "CROSSING left right 9:00"),
+  )
+  send_all(edit state, "PROPOSE")
+  for name in ["ann", "bea", "cal"] {
+    expect send(edit state, "SHEET {name}").starts_with("  HOLD")
+  }
+
+  expect send(edit state, "STATUS").contains("published: 1 (ON HOLD)")
+
+  send_all(edit state, "NIGHT friday")
+  expect send(edit state, "SHEET cal") == "OK cal, friday: nothing is published yet"
+  send_all(edit state, "PROPOSE")
+  expect send(edit state, "PUBLISH 4") == "OK published: 4, with sheets for nobody"
+}

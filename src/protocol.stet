@@ -5,7 +5,15 @@ import ./show { Costume, Duty, Kind, Name, Need, Note, Part, Scene, Seconds, Spa
 
 pub type Request = query(Query) | command(Command)
 
-pub type Query = help | cast | track(Name) | who(duty: Name) | overview | review(scene: Name)
+pub type Query =
+  | help
+  | cast
+  | track(Name)
+  | who(duty: Name)
+  | overview
+  | review(scene: Name)
+  | sheet(Name)
+  | status
 
 pub type Command =
   | edit_book(book.Edit)
@@ -16,6 +24,7 @@ pub type Command =
   | give(duty: Name, cast: List<Name>)
   | cut(duty: Name)
   | undo(duty: Name)
+  | publish(proposal: Int)
 
 const duty_usage = "name scene m:ss-m:ss essential|optional"
 
@@ -44,6 +53,9 @@ pub const usages: List<Text> = [
   "GIVE duty performer, or GIVE lift base flyer",
   "CUT duty",
   "UNDO duty",
+  "PUBLISH proposal-number",
+  "SHEET performer",
+  "STATUS",
   "HELP",
   "QUIT",
 ]
@@ -133,6 +145,7 @@ fn parse_command(verb: Str, arguments: [Str]) -> Command? {
     ("GIVE", [duty, _] | [duty, _, _]) => :give(parse_name(duty), parse_names(arguments[1..]))
     ("CUT", [duty]) => :cut(parse_name(duty))
     ("UNDO", [duty]) => :undo(parse_name(duty))
+    ("PUBLISH", [number]) => :publish(try number.parse_digits(10))
     else => none
   }
 }
@@ -145,6 +158,8 @@ fn parse_query(verb: Str, arguments: [Str]) -> Query? {
     ("WHO", [name]) => :who(parse_name(name))
     ("REVIEW", []) => :overview
     ("REVIEW", [scene]) => :review(parse_name(scene))
+    ("SHEET", [name]) => :sheet(parse_name(name))
+    ("STATUS", []) => :status
     else => none
   }
 }

@@ -8,14 +8,15 @@ pub fn Reply.render(self) -> Text {
 }
 
 pub type Code =
-  | usage      // The line isn't a command, or one of its words is malformed.
-  | denied     // The client hasn't signed in as someone who may do that.
-  | missing    // Nothing has that name.
-  | exists     // The name is taken.
-  | stale      // The proposal is out of date.
-  | unsafe     // That cast can't do the duty.
-  | essential  // An essential duty would be lost.
-  | full       // A limit on the size of the show has been reached.
+  | usage       // The line isn't a command, or one of its words is malformed.
+  | denied      // The client hasn't signed in as someone who may do that.
+  | missing     // Nothing has that name.
+  | exists      // The name is taken.
+  | stale       // The proposal is out of date.
+  | unsafe      // That cast can't do the duty.
+  | essential   // An essential duty would be lost.
+  | unapproved  // A cut hasn't been approved.
+  | full        // A limit on the size of the show has been reached.
 
 // A refused command changes nothing.
 pub data Refusal { code: Code, detail: Text }

@@ -110,10 +110,16 @@ pub fn Duty.heading(self) -> Text {
   "{clock(@span.start)}-{clock(@span.end)} {@kind.name} {@name}"
 }
 
-// Says all that a performer needs to do one part.
-pub fn Duty.directions(self, position: Int) -> Text {
+// Says all that one member of a cast needs to do their part.
+pub fn Duty.directions(self, cast: [Name], position: Int) -> Text {
   part = @parts[position]
-  role = if @kind is not :lift { "" } else if position == 0 { " as base" } else { " as flyer" }
-  note = if @note.is_empty() { "" } else { ": {@note}" }
-  "{@heading()}{role} ({@scene}), {part.from} to {part.to} in {part.costume}{note}"
+  var line = "{@heading()} ({@scene})"
+  if cast[position] != part.track { line.add(" for {part.track}") }
+  if cast is [base, flyer] {
+    line.add(if position == 0 { ", lifting {flyer}" } else { ", lifted by {base}" })
+  }
+
+  line.add(", {part.from} to {part.to} in {part.costume}")
+  if not @note.is_empty() { line.add(": {@note}") }
+  line
 }

@@ -1,4 +1,4 @@
-// What the captain is shown.
+// Shows the book, the state of the night and the sheets.
 import ./night { Night }
 import ./reply { Reply }
 import ./show { Duty, Name, Show, cast_text }
@@ -15,7 +15,7 @@ pub fn cast(show: Show) -> Reply {
 
 pub fn track(show: Show, performer: Name) -> Reply {
   lines = show.duties.filter_map(duty => {
-    duty.directions(try duty.parts.find_where(part => part.track == performer))
+    duty.directions(duty.usual_cast(), try duty.usual_cast().find(performer))
   })
 
   Reply { lines }
@@ -25,6 +25,37 @@ pub fn who(show: Show, duty: Duty) -> Reply {
   Reply { lines: show.casts_for(duty).map(names => cast_text(names)) }
 }
 
-pub fn absences(night: Night) -> Text {
-  "out: {if night.absent.is_empty() { "nobody" } else { night.absent.keys().sorted().join(", ") }}"
+pub fn status(night: Night) -> Reply {
+  proposal = if night.is_proposal_current { "{night.proposal_number}" } else { "none" }
+  Reply {
+    lines: [absences(night), "proposal: {proposal}", publication(night)],
+    summary: night.name,
+  }
+}
+
+pub fn absences(night: Night) -> Text { "out: {roll(night.absent.keys())}" }
+
+pub fn publication(night: Night) -> Text {
+  edition = night.edition else return "published: nothing"
+  hold = if edition.is_on_hold { " (ON HOLD)" } else { "" }
+  "published: {edition.number}{hold}, with sheets for {roll(night.sheets.all().keys())}"
+}
+
+fn roll(names: [Name]) -> Text {
+  if names.is_empty() { "nobody" } else { names.sorted().join(", ") }
+}
+
+pub fn sheet(night: Night, performer: Name) -> Reply {
+  heading = "{performer}, {night.name}"
+  edition = night.edition else return Reply { summary: "{heading}: nothing is published yet" }
+  var lines = night.sheets.get(performer)?.lines else []
+  if edition.is_on_hold {
+    lines.insert(0, "HOLD    Things have changed since this was published. Ask the captain.")
+  } else if lines.is_empty() {
+    lines.push(
+      if night.absent.has(performer) { "You're marked out." } else { "Your track is as usual." }
+    )
+  }
+
+  Reply { lines, summary: "{heading}: plan {edition.number}" }
 }
