@@ -6,9 +6,9 @@ import cli
 import net
 import system
 import tasks
-import server/config
 import server/listener
 import server/saved_state
+import ./sign_in
 import ./state { database }
 import ./talk
 
@@ -16,13 +16,13 @@ data Options is cli.Cli {
   listen: net.Address,  // where consoles connect
 }
 
-fn serve(address: net.Address, captains: config.Tokens) {
+fn serve(address: net.Address, tokens: sign_in.Tokens) {
   has_listened = listener.serve(
     address.host,
     address.port,
     talk.options,
     port => Console.line("listening on {address.line_with_port(port)}"),
-    connection => talk.handle_connection(edit connection, captains),
+    connection => talk.handle_connection(edit connection, tokens),
     talk.send_goodbye,
   )
   if not has_listened { tasks.quit(1) }
@@ -31,8 +31,8 @@ fn serve(address: net.Address, captains: config.Tokens) {
 fn main() {
   system.private_file_modes()
   options = cli.read<Options>("split-tracks")
-  captains = config.tokens_from_env("CAPTAIN_TOKENS")
+  tokens = sign_in.read_tokens()
   with saved_state.Store = database.open() {
-    database.upkeep().run(() => serve(options.listen, captains))
+    database.upkeep().run(() => serve(options.listen, tokens))
   }
 }

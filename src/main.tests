@@ -1,14 +1,21 @@
 // These tests run the real main on a simulated network, disk and clock.
+import tasks
 import server/scenarios { checkpoint, power_loss, send_sigterm, set_disk_fault, start, write_bytes }
 
 with scenarios
 
 const captain_token = "0123456789abcdef-kim"
+const sam_token = "0123456789abcdef-sam"
 
 fn with_server(scenario: fn()) {
   scenarios.run(
     main,
-    settings: ["--listen", "127.0.0.1:8090", "CAPTAIN_TOKENS=kim:{captain_token}"],
+    settings: [
+      "--listen",
+      "127.0.0.1:8090",
+      "CAPTAIN_TOKENS=kim:{captain_token}",
+      "CAST_TOKENS=sam:{sam_token}",
+    ],
     scenario,
   )
 }
@@ -18,7 +25,7 @@ fn send(connection: Str, line: Str) -> Text {
   write_bytes(connection, "{line}\n", 10s).bytes().utf8_lossy().trim_end()
 }
 
-fn sign_in(connection: Str) {
+fn open_console(connection: Str) {
   expect send(connection, "LOGIN {captain_token}") == "OK captain kim"
 }
 
@@ -27,14 +34,14 @@ test "a stranger is disconnected, and their later lines aren't run" {
     first_line = each("LOGIN guess", "LOGIN", "PERFORMER bea")
     response = write_bytes("stranger", "{first_line}\nPERFORMER ann\n", 10s)
     expect response.bytes().starts_with("ERR denied") and response.is_closed()
-    sign_in("desk")
+    open_console("desk")
     expect send("desk", "CAST") == "OK"
   })
 }
 
 test "a file of commands can have comments, blank lines and mistakes" {
   with_server(() => {
-    sign_in("desk")
+    open_console("desk")
     response =
       write_bytes("desk", "# Cast\r\n\r\nPERFORMER\r\nPERFORMER ann\r\nquit\r\nCAST\r\n", 10s)
     expect response.bytes() == "ERR usage PERFORMER name\nOK\n" and response.is_closed()
@@ -43,18 +50,18 @@ test "a file of commands can have comments, blank lines and mistakes" {
 
 test "a confirmed change survives a power failure" {
   with_server(() => {
-    sign_in("before")
+    open_console("before")
     expect send("before", "PERFORMER Ann") == "OK"
     power_loss()
     start([])
-    sign_in("after")
+    open_console("after")
     expect send("after", "performer ann") == "ERR exists there's already a performer called ann"
   })
 }
 
 test "a change that can't be saved is reported, and isn't seen" {
   with_server(() => {
-    sign_in("desk")
+    open_console("desk")
     set_disk_fault(:full)
     expect send("desk", "PERFORMER ann") == "ERR down that wasn't saved"
     expect send("desk", "CAST") == "OK"
@@ -65,10 +72,68 @@ test "a change that can't be saved is reported, and isn't seen" {
 
 test "a shutdown doesn't wait for an idle console" {
   with_server(() => {
-    sign_in("desk")
+    open_console("desk")
     since = checkpoint()
     send_sigterm()
     expect since.exit_codes() == [0]
     expect checkpoint().at - since.at < 1000
+  })
+}
+
+// Leaves proposal 1 ready to publish from the connection "desk", with sam covering ann's toast.
+fn prepare_night() {
+  open_console("desk")
+  expect send(
+    "desk",
+    """
+      PERFORMER ann
+      PERFORMER bea
+      PERFORMER sam
+      PLACE left
+      COSTUME coat 0:10 0:05
+      SCENE ball
+      LINE toast ball 1:00-1:30 essential ann coat left left
+      PROP tray ball 1:10-1:40 essential bea coat left left
+      KNOWS sam TRACK ann
+      KNOWS sam TRACK bea
+      OUT ann
+      PROPOSE
+      """,
+  ).ends_with("OK proposal 1: ready")
+}
+
+const no_sheet = "OK sam, first-night: nothing is published yet"
+const first_sheet = """
+    COVER   1:00-1:30 line toast (ball) for ann, left to left in coat
+  OK sam, first-night: plan 1
+  """
+
+test "a performer is sent each new sheet without asking, even one that takes a cover away" {
+  with_server(() => {
+    prepare_night()
+    expect send("phone", "LOGIN {sam_token}") == no_sheet
+    _ = send("desk", "PUBLISH 1")
+    expect send("phone", "") == first_sheet
+    expect send("phone", "sheet") == first_sheet
+
+    _ = send("desk", "IN ann")
+    expect send("phone", "").starts_with("  HOLD")
+    _ = send("desk", "PROPOSE")
+    expect send("phone", "") == ""
+    _ = send("desk", "PUBLISH 2")
+    expect send("phone", "") == "  Your track is as usual.\nOK sam, first-night: plan 2"
+  })
+}
+
+test "a performer can't change anything, or read another's sheet" {
+  with_server(() => {
+    prepare_night()
+    expect send("phone", "LOGIN {sam_token}") == no_sheet
+    for line in ["PUBLISH 1", "OUT sam", "SHEET bea", "REVIEW"] {
+      expect send("phone", line).starts_with("ERR denied")
+    }
+
+    expect send("desk", "STATUS")
+      == "  out: ann\n  proposal: 1\n  published: nothing\nOK first-night"
   })
 }

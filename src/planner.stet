@@ -140,6 +140,7 @@ fn Search.try_each(edit self, edit board: Board, take moves: List<Move>, max_mov
 
     undo = board.make(move)
     @undos.push(undo)
+
     // allow(may-not-terminate): each level moves another duty, and a chain moves none twice.
     if @mend(edit board, max_moves) { return true }
     _ = @undos.pop()

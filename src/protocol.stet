@@ -65,6 +65,8 @@ pub fn is_comment(line: [u8]) -> Bool { line.trim().is_empty() or line.trim().st
 
 pub fn is_quit(line: [u8]) -> Bool { line.trim().equals_no_case_ascii("QUIT") }
 
+pub fn asks_for_own_sheet(line: [u8]) -> Bool { line.trim().equals_no_case_ascii("SHEET") }
+
 // Returns the token.
 pub fn parse_login(line: [u8]) -> Text? {
   [verb, token] = (try line.utf8()).words().list() else return none

@@ -2,14 +2,15 @@
 import error
 import net
 import tasks
-import server/auth_throttle
-import server/config
 import server/listener
 import server/rules
+import server/saved_state
 import ./commands
 import ./protocol
 import ./reply { Refusal, Reply }
-import ./state { database }
+import ./show { Name }
+import ./sign_in
+import ./state { State, database }
 
 const max_line_size = 4_096
 
@@ -20,17 +21,55 @@ pub const options: listener.Options = listener.Options {
   limits: tasks.Limits { cpu: :per_slice(30s), memory: 256 << 20 },
 }
 
-pub fn handle_connection(edit connection: listener.Connection, captains: config.Tokens) {
+pub fn handle_connection(edit connection: listener.Connection, tokens: sign_in.Tokens) {
+  // Nothing is changed for a connection that hasn't signed in as a captain.
+  claim before saved_state.Database.change { sign_in.identify returned :captain(_) }
+
   first_line = next_line(edit connection) else return
 
   // A stranger may be speaking another protocol, so their later lines mustn't be read as commands.
-  name = sign_in(connection.socket, first_line, captains) catch refusal {
+  caller = sign_in.identify(connection.socket, first_line, tokens) catch refusal {
     return connection.send(refusal.render())
   }
 
-  connection.idle_timeout = 12h  // A console stays open through a two-show day.
+  connection.idle_timeout = 24h  // A console stays open through a two-show day.
+  match caller {
+    :captain(name) => serve_captain(edit connection, name)
+    :performer(name) => serve_performer(edit connection, name)
+  }
+}
+
+fn serve_captain(edit connection: listener.Connection, name: Str) {
   connection.send("OK captain {name}\n")
   while next_line(edit connection) is some(line) { connection.send(respond(line)) }
+}
+
+// Sends a performer their sheet, and again whenever it changes or they ask.
+fn serve_performer(edit connection: listener.Connection, name: Name) {
+  var last_sent: Text? = none
+  loop {
+    sheet = render_sheet(database.state(), name)
+    if last_sent != sheet { connection.send(sheet) }
+    last_sent = sheet
+
+    news = database.watch(state => render_sheet(state, name) != sheet) catch failure {
+      Log.line("can't watch a sheet: {failure}")
+      fail listener.EndReason.aborted
+    }
+
+    connection.mark_idle()
+    line = connection.read_line_or(max_line_size, news.key, () => news.is_due()) else continue
+    if protocol.is_quit(line) { return }
+    if protocol.asks_for_own_sheet(line) {
+      last_sent = none
+    } else if not protocol.is_comment(line) {
+      connection.send(Refusal(:denied, "a performer can only send SHEET or QUIT").render())
+    }
+  }
+}
+
+fn render_sheet(state: State, name: Name) -> Text {
+  commands.answer(state, :sheet(name)).render() catch refusal { refusal.render() }
 }
 
 // Returns the next line that asks for something, or none if the client quits.
@@ -40,15 +79,6 @@ fn next_line(edit connection: listener.Connection) -> List<u8>? {
     line = connection.read_line(max_line_size)
     if protocol.is_quit(line) { return none }
     if not protocol.is_comment(line) { return line }
-  }
-}
-
-fn sign_in(socket: net.Conn, line: [u8], captains: config.Tokens) -> Text {
-  token = protocol.parse_login(line) else fail Refusal(:denied, "begin with LOGIN token")
-  match auth_throttle.verify_token_text(socket, token, captains) {
-    :valid(name) => name
-    :invalid => fail Refusal(:denied, "that token is wrong")
-    :try_later => fail Refusal(:denied, "there have been too many wrong tokens, so try later")
   }
 }
 

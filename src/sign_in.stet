@@ -1,0 +1,46 @@
+// Decides who a connection belongs to, from its first line.
+import net
+import settings
+import server/auth_throttle
+import server/config
+import ./protocol
+import ./reply { Refusal }
+import ./show { Name }
+
+pub type Tokens { captains: config.Tokens, cast: config.Tokens }
+
+pub fn read_tokens() -> Tokens {
+  captains = config.tokens_from_env("CAPTAIN_TOKENS")
+  cast = if settings.has("CAST_TOKENS") {
+    config.tokens_from_env("CAST_TOKENS")
+  } else {
+    config.empty_tokens()
+  }
+
+  if cast.overlaps(captains) {
+    fail config.exit_error(2, "CAST_TOKENS has a captain's token")
+  }
+
+  if cast.names().any(name => Name.of(name) is none) {
+    fail config.exit_error(2, "each name in CAST_TOKENS has to be a performer's, in lower case")
+  }
+
+  Tokens { captains, cast }
+}
+
+pub type Caller = captain(Text) | performer(Name)
+
+pub fn identify(socket: net.Conn, line: [u8], tokens: Tokens) -> Caller {
+  token = protocol.parse_login(line) else fail Refusal(:denied, "begin with LOGIN token")
+  if owner(socket, token, tokens.captains) is some(name) { return :captain(name) }
+  name = owner(socket, token, tokens.cast) else fail Refusal(:denied, "that token is wrong")
+  :performer(Name(name))
+}
+
+fn owner(socket: net.Conn, token: Str, tokens: config.Tokens) -> Text? {
+  match auth_throttle.verify_token_text(socket, token, tokens) {
+    :valid(name) => name
+    :invalid => none
+    :try_later => fail Refusal(:denied, "there have been too many wrong tokens, so try later")
+  }
+}
