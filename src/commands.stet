@@ -72,7 +72,7 @@ pub fn answer(state: State, query: Query) -> Reply {
       state.book.check_performer(performer)
       views.track(state.book.show(), performer)
     }
-    :who(duty) => views.who(state.book.show(), state.book.duty(duty))
+    :who(duty) => review.candidates(state.book.show(), state.night, duty)
     :overview => review.overview(state.book.show(), state.night)
     :review(scene) => review.scene(state.book.show(), state.night, scene)
     :sheet(performer) => {

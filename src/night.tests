@@ -161,3 +161,23 @@ test "published sheets go on hold when the facts change, and are gone the next n
   send_all(edit state, "PROPOSE")
   expect send(edit state, "PUBLISH 4") == "OK published: 4, with sheets for nobody"
 }
+
+test "the captain can see what's in the way of each possible cover" {
+  var state = ball()
+  send_all(edit state, """
+    PROP fan ball 1:00-1:30 optional ann gown right right
+    KNOWS bea DUTY fan
+    KNOWS cal DUTY fan
+    OUT ann
+    PROPOSE
+    """)
+  expect send(edit state, "WHO fan") == """
+      ann: is out
+      bea: can't change gown to coat and cross right to left (takes 1:10 of 0:40) before tray
+      cal: can't change coat to gown and cross left to right (takes 1:15 of 0:40) after lamp
+      sam
+    OK proposal 1: ready
+    """
+  expect send(edit state, "WHO tray").starts_with("  bea\n  sam: is doing toast\n")
+  expect send(edit state, "WHO swan").starts_with("  cal lifting ann: ann is out\n")
+}

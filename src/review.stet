@@ -42,6 +42,32 @@ pub fn consequences(show: Show, night: Night, before: Plan, ruled_on: Name) -> R
   Reply { lines: changed.map(duty => duty_line(night, duty)), summary: verdict(show, night) }
 }
 
+// A line for each cast that could do a duty, with what's in their way tonight.
+pub fn candidates(show: Show, night: Night, name: Name) -> Reply {
+  at = show.duties.find_where(duty => duty.name == name) else fail reply.missing("duty", name)
+  lines = show.casts_for(show.duties[at]).map(cast => {
+    reasons = obstacles(show, night, at, cast).join("; ")
+    if reasons.is_empty() { cast_text(cast) } else { "{cast_text(cast)}: {reasons}" }
+  })
+
+  Reply { lines, summary: if night.is_proposal_current { verdict(show, night) } else { "" } }
+}
+
+fn obstacles(show: Show, night: Night, at: Int, cast: [Name]) -> List<Text> {
+  var reasons = List<Text>()
+  for position, performer in cast {
+    subject = if cast.size > 1 { "{performer} " } else { "" }
+    if night.absent.has(performer) {
+      reasons.push("{subject}is out")
+    } else if night.is_proposal_current {
+      reason = turnarounds.obstacle(show, night.split.plan, at, position, performer) else continue
+      reasons.push("{subject}{reason}")
+    }
+  }
+
+  reasons
+}
+
 fn verdict(show: Show, night: Night) -> Text {
   unsettled = tally(night, show.duties, [:cut_proposed, :uncovered])
   "proposal {night.proposal_number}: {if unsettled.is_empty() { "ready" } else { unsettled }}"

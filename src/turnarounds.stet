@@ -2,15 +2,19 @@
 import ./show { Duty, Name, Part, Plan, Show, clock }
 
 // One performer's part in one duty.
-pub data Appearance { duty: read Duty, position: Int }
+data Appearance { duty: read Duty, position: Int }
 
 fn Appearance.part(self) -> read Part { @duty.parts[@position] }
 
-pub fn appearance_in(plan: Plan, duty: Duty, performer: Name) -> Appearance? {
+fn appearance_in(plan: Plan, duty: Duty, performer: Name) -> Appearance? {
   Appearance { duty, position: try plan.cast(duty).find(performer) }
 }
 
-pub fn last_appearance(plan: Plan, duties: [Duty], performer: Name) -> Appearance? {
+fn first_appearance(plan: Plan, duties: [Duty], performer: Name) -> Appearance? {
+  appearance_in(plan, try duties.first_where(duty => plan.cast(duty).has(performer)), performer)
+}
+
+fn last_appearance(plan: Plan, duties: [Duty], performer: Name) -> Appearance? {
   appearance_in(plan, try duties.last_where(duty => plan.cast(duty).has(performer)), performer)
 }
 
@@ -28,7 +32,26 @@ fn leading_to(show: Show, plan: Plan, at: Int, performer: Name) -> (Appearance, 
   (try last_appearance(plan, show.duties[..at], performer), second)
 }
 
-pub fn describe(show: Show, first: Appearance, second: Appearance) -> Text {
+// Says what stops a performer from adding one part of a duty to what the plan already gives them.
+pub fn obstacle(show: Show, plan: Plan, at: Int, position: Int, performer: Name) -> Text? {
+  wanted = Appearance { duty: show.duties[at], position }
+  if last_appearance(plan, show.duties[..at], performer) is some(previous)
+      and hindrance(show, previous, wanted, "after", previous.duty.name) is some(reason) {
+    return reason
+  }
+
+  next = try first_appearance(plan, show.duties[at + 1..], performer)
+  hindrance(show, wanted, next, "before", next.duty.name)
+}
+
+fn hindrance(show: Show, first: Appearance, second: Appearance, when: Str, other: Name) -> Text? {
+  gap = second.duty.span.start - first.duty.span.end
+  if gap < 0 { return "is doing {other}" }
+  if show.turnaround(first.part(), second.part()) is some(needed) and needed <= gap { return none }
+  "can't {describe(show, first, second)} {when} {other}"
+}
+
+fn describe(show: Show, first: Appearance, second: Appearance) -> Text {
   require first.duty.span.end <= second.duty.span.start
 
   todo = steps(first.part(), second.part()).join(" and ")

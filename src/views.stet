@@ -1,7 +1,7 @@
 // Shows the book, the state of the night and the sheets.
 import ./night { Night }
 import ./reply { Reply }
-import ./show { Duty, Name, Show, cast_text }
+import ./show { Name, Show }
 
 pub fn cast(show: Show) -> Reply {
   lines = show.performers.map((name, performer) => {
@@ -19,10 +19,6 @@ pub fn track(show: Show, performer: Name) -> Reply {
   })
 
   Reply { lines }
-}
-
-pub fn who(show: Show, duty: Duty) -> Reply {
-  Reply { lines: show.casts_for(duty).map(names => cast_text(names)) }
 }
 
 pub fn status(night: Night) -> Reply {
