@@ -2,7 +2,7 @@
 // has been declared.
 import server/store
 import ./reply { Refusal }
-import ./show { Costume, Duty, Name, Performer, Scene, Seconds, Show }
+import ./show { Costume, Duty, Name, Performer, Scene, Seconds, Show, Span }
 
 const max_pairs_per_lift = 100
 
@@ -47,6 +47,9 @@ pub type Edit =
   | set_costume(Name, Costume)
   | set_scene(Name, Scene)
   | add_duty(Duty)
+  | retime(duty: Name, span: Span)
+  | drop_duty(Name)
+  | drop_performer(Name)
   | learn(performer: Name, material: Material)
   | forget(performer: Name, material: Material)
   | clear(lift: Name, base: Name, flyer: Name)
@@ -60,6 +63,12 @@ pub fn Book.apply(edit self, change: Edit) {
     :set_costume(name, costume) => set(edit @costumes, "costume", name, costume)
     :set_scene(name, scene) => set(edit @scenes, "scene", name, scene)
     :add_duty(duty) => @add_duty(duty)
+    :retime(duty, span) => @duty_to_edit(duty).span = span
+    :drop_duty(name) => {
+      check_declared(@duties, "duty", name)
+      @duties.remove(name)
+    }
+    :drop_performer(name) => @drop_performer(name)
     :learn(performer, material) => @learn(performer, material)
     :forget(performer, material) => @forget(performer, material)
     :clear(lift, base, flyer) => @clear(lift, base, flyer)
@@ -87,6 +96,23 @@ fn Book.add_duty(edit self, duty: Duty) {
 
   if duty.parts is [base, flyer] { check_pair(base.track, flyer.track) }
   add(edit @duties, "duty", duty.name, duty)
+}
+
+// Removes every mention, so that a newcomer with the same name inherits no clearances.
+fn Book.drop_performer(edit self, name: Name) {
+  @check_performer(name)
+  for duty in @duties.all().values() {
+    if duty.usual_cast().has(name) {
+      fail Refusal(:exists, "{name} still has a track, which includes {duty.name}")
+    }
+
+    edit stored = @duty_to_edit(duty.name)
+    stored.known_by.swap_remove(name)
+    stored.cleared.retain(((base, flyer)) => base != name and flyer != name)
+  }
+
+  @performers.remove(name)
+  for other in @performers.all().keys() { @performer_to_edit(other).tracks.swap_remove(name) }
 }
 
 fn Book.learn(edit self, performer: Name, material: Material) {

@@ -47,11 +47,22 @@ pub fn Night.note_change(edit self) {
   if edit @edition is some(edition) { edition.is_on_hold = true }
 }
 
+pub fn Night.forget_duty(edit self, duty: Name) { @rulings.swap_remove(duty) }
+
+pub fn Night.forget_performer(edit self, performer: Name) {
+  @absent.swap_remove(performer)
+  @take_back_from(performer)
+}
+
+fn Night.take_back_from(edit self, performer: Name) {
+  @rulings.retain((_, ruling) => not (ruling is :give(cast) and cast.has(performer)))
+}
+
 // ## Absences
 
 pub fn Night.mark_out(edit self, performer: Name) {
   if not @absent.add(performer) { return }
-  @rulings.retain((_, ruling) => not (ruling is :give(cast) and cast.has(performer)))
+  @take_back_from(performer)
   @note_change()
 }
 

@@ -181,3 +181,29 @@ test "the captain can see what's in the way of each possible cover" {
   expect send(edit state, "WHO tray").starts_with("  bea\n  sam: is doing toast\n")
   expect send(edit state, "WHO swan").starts_with("  cal lifting ann: ann is out\n")
 }
+
+test "a usual track that no longer fits is split too, with nobody out" {
+  var state = ball()
+  send_all(edit state, "RETIME toast 4:50-5:10\nPROPOSE")
+  expect send(edit state, "REVIEW ball").contains("cal lifting ann -> cal lifting sam")
+}
+
+test "a name that's used again inherits nothing" {
+  var state = ball()
+  expect send(edit state, "DROP PERFORMER ann").starts_with("ERR exists")
+  send_all(edit state, """
+    KNOWS sam DUTY lamp
+    OUT sam
+    PROPOSE
+    CUT tray
+    DROP DUTY tray
+    DROP PERFORMER sam
+    PROPOSE
+    PERFORMER sam
+    PROP tray ball 2:10-2:40 essential bea coat left left
+    """)
+  expect send(edit state, "WHO swan") == "  cal lifting ann\nOK"
+  expect send(edit state, "WHO lamp") == "  cal\nOK"
+  expect send(edit state, "STATUS").contains("out: nobody")
+  expect send(edit state, "PROPOSE").ends_with("3 as usual\nOK proposal 4: ready")
+}

@@ -38,6 +38,8 @@ pub const usages: List<Text> = [
   "LINE {duty_usage} performer costume from to [note]",
   "PROP {duty_usage} performer costume from to [note]",
   "LIFT {duty_usage} base costume from to flyer costume from to [note]",
+  "RETIME duty m:ss-m:ss",
+  "DROP DUTY|PERFORMER name",
   "KNOWS performer TRACK|DUTY name",
   "FORGETS performer TRACK|DUTY name",
   "CLEAR lift base flyer",
@@ -99,6 +101,9 @@ fn parse_edit(verb: Str, arguments: [Str]) -> book.Edit? {
     })
     ("SCENE", [name, ..]) =>
       :set_scene(parse_name(name), Scene { title: parse_note(arguments[1..]) })
+    ("RETIME", [duty, span]) => :retime(parse_name(duty), parse_span(span))
+    ("DROP", [kind, name]) if kind.upper_ascii() == "DUTY" => :drop_duty(parse_name(name))
+    ("DROP", [kind, name]) if kind.upper_ascii() == "PERFORMER" => :drop_performer(parse_name(name))
     ("KNOWS", [performer, kind, name]) =>
       :learn(parse_name(performer), try parse_material(kind, name))
     ("FORGETS", [performer, kind, name]) =>

@@ -18,5 +18,7 @@ pub fn State.new() -> State { State {} }
 // This is the only way to edit the book, so no proposal outlives the facts that it was made from.
 pub fn State.edit_book(edit self, change: book.Edit) {
   @book.apply(change)
+  if change is :drop_duty(name) { @night.forget_duty(name) }
+  if change is :drop_performer(name) { @night.forget_performer(name) }
   @night.note_change()
 }
