@@ -137,3 +137,40 @@ test "a performer can't change anything, or read another's sheet" {
       == "  out: ann\n  proposal: 1\n  published: nothing\nOK first-night"
   })
 }
+
+test "two captains who give one performer clashing duties at once don't both succeed" {
+  with_server(() => {
+    prepare_night()
+    for duty in ["toast", "tray"] { open_console(duty) }
+    responses =
+      simulate(only: [], () => tasks.map(["toast", "tray"], duty => send(duty, "GIVE {duty} sam")))
+    expect responses.count(response => response.starts_with("ERR unsafe")) == 1
+    expect responses.count(response => response.contains("-> sam (given)")) == 1
+  })
+}
+
+test "an absence that races with publishing either stops it or puts it on hold" {
+  with_server(() => {
+    prepare_night()
+    open_console("wings")
+    (response, _) = simulate(only: [], () => {
+      tasks.all(() => send("desk", "PUBLISH 1"), () => send("wings", "OUT sam"))
+    })
+
+    sheet = send("desk", "SHEET sam")
+    if response.starts_with("OK") {
+      expect sheet.starts_with("  HOLD")
+    } else {
+      expect response.starts_with("ERR stale") and sheet == no_sheet
+    }
+  })
+}
+
+test "whatever fails, publishing happens whole or not at all, and once confirmed is kept" {
+  with_server(() => {
+    prepare_night()
+    response = simulate(() => send("desk", "PUBLISH 1"))
+    sheet = send("phone", "LOGIN {sam_token}")
+    expect sheet == first_sheet or (sheet == no_sheet and not response.starts_with("OK"))
+  })
+}
