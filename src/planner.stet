@@ -118,19 +118,19 @@ type Outcome = found | impossible | gave_up
 // The board is left as it was unless a chain is found.
 fn Search.run(edit self, edit board: Board, duty: Int) -> Outcome {
   first_moves = @moves_of(board, duty).filter(move => move.choice is not none)
-  var max_moves = 1
+  var max_recasts = 0  // The first round only looks for a cast who are free.
   while @effort_left > 0 {
     @was_cut_short = false
-    if @try_each(edit board, first_moves, max_moves) { return :found }
+    if @try_each(edit board, first_moves, max_recasts) { return :found }
     if not @was_cut_short { return :impossible }
-    max_moves += max(1, max_moves / 3)
+    max_recasts += max(1, max_recasts / 3)
   }
 
   :gave_up
 }
 
 // Returns true if one of these moves begins a chain that leaves no clash.
-fn Search.try_each(edit self, edit board: Board, take moves: List<Move>, max_moves: Int) -> Bool {
+fn Search.try_each(edit self, edit board: Board, take moves: List<Move>, max_recasts: Int) -> Bool {
   moves.sort_by(move => cost_of(board, move))
   for move in moves {
     if @effort_left <= 0 {
@@ -142,7 +142,7 @@ fn Search.try_each(edit self, edit board: Board, take moves: List<Move>, max_mov
     @undos.push(undo)
 
     // allow(may-not-terminate): each level moves another duty, and a chain moves none twice.
-    if @mend(edit board, max_moves) { return true }
+    if @mend(edit board, max_recasts) { return true }
     _ = @undos.pop()
     _ = board.make(undo)
   }
@@ -154,14 +154,18 @@ fn cost_of(board: Board, move: Move) -> Int {
   board.choices[move.duty][move.choice else return Int.max_value()].cost
 }
 
-fn Search.mend(edit self, edit board: Board, max_moves: Int) -> Bool {
+// Dropping a lesser duty doesn't count toward a chain's length. There are few ways to do it, and
+// many reshuffles, which could otherwise use up the effort first. Its own pass tries it again.
+fn Search.mend(edit self, edit board: Board, max_recasts: Int) -> Bool {
   clash = @find_clash(board) else return true
-  if @undos.size >= max_moves {
-    @was_cut_short = true
-    return false
+  recasts = @undos.count(undo => board.chosen[undo.duty] is not none)
+  if recasts < max_recasts {
+    return @try_each(edit board, @remedies(board, clash), max_recasts)
   }
 
-  @try_each(edit board, @remedies(board, clash), max_moves)
+  @was_cut_short = true
+  drops = [clash.first, clash.second].filter_map(call => @drop_of(board, call.duty))
+  max_recasts > 0 and @try_each(edit board, drops, max_recasts)
 }
 
 fn Search.find_clash(edit self, board: Board) -> Clash? {
@@ -205,9 +209,11 @@ fn Search.moves_of(edit self, board: Board, duty: Int) -> List<Move> {
     }
   }
 
-  if @goal is :cover(rank) and Int(board.ranks[duty]) < Int(rank) {
-    moves.push(Move { duty, choice: none })
-  }
-
+  if @drop_of(board, duty) is some(drop) { moves.push(drop) }
   moves
+}
+
+fn Search.drop_of(self, board: Board, duty: Int) -> Move? {
+  :cover(rank) = @goal else return none
+  if Int(board.ranks[duty]) < Int(rank) { Move { duty, choice: none } } else { none }
 }

@@ -131,3 +131,17 @@ test "a search that gives up says so" {
   tonight = company_with("LINE toast ball 0:00-1:00 essential ann coat left left").book.show()
   expect propose(tonight, Set(), Plan {}, Map(), effort: 0).gave_up_on.has("toast")
 }
+
+test "a long essential duty displaces many optional ones, without trying every reshuffle of them" {
+  var script = "ENTRANCE waltz ball 0:00-30:00 essential ann coat left left\n"
+  for name in ["bea", "cal", "sam"] {
+    for track in company { script.add("KNOWS {name} TRACK {track}\n") }
+    for minute in 0..30 {
+      script.add(
+        "PROP {name}-{minute} ball {minute}:00-{minute}:30 optional {name} coat left left\n"
+      )
+    }
+  }
+
+  expect split(script, ["ann"]).contains("waltz=")
+}
