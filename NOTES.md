@@ -14,3 +14,17 @@
 5. Nothing is published until every essential duty is covered, and the captain has approved every cut.
 6. Everyone whose show changes gets a sheet with all of their changes.
 7. Only a captain changes anything, and what the console has confirmed is never lost.
+
+## Other rules
+- A turnaround takes the old costume's time off, plus the new one's time on, plus the crossing. Exactly that much time is enough, and nothing is needed before a performer's first duty.
+- A track is a sequence, so a line or a lift in the middle of a number is entered between two shorter duties, and not on top of a long one.
+- The book accepts a usual track that's impossible, as one may be at a new venue. The proposal then splits it.
+- A proposal starts from the one before and keeps its covers where it can, but gives duties back to their usual performers when that's possible. Of those who are free, a spare is asked first.
+- A `GIVE` outranks essential duties, which outrank optional ones. So it can leave an essential duty uncovered, which stops publishing. It's refused if it can't be fitted in with an earlier `GIVE`.
+- An optional duty can be cut even if someone could do it.
+- `OUT` withdraws what was given to that performer. `IN` withdraws each `GIVE` and `CUT` of their own duties.
+- After publishing, any edit to the book or change to the absences puts HOLD on every sheet, until the captain publishes again. A new proposal alone doesn't.
+- Someone who is unaffected or out is told so in place of a sheet.
+- Only the current night is kept. `NIGHT` with its own name is refused, and until the first `NIGHT` it's called first-night.
+- Sending `SCENE`, `COSTUME` or `CROSSING` again replaces it. A second performer, place or duty of the same name is refused.
+- A connection is closed after a failed sign-in, a line of over 4,096 bytes, or silence for a day (a minute, before sign-in). A note or a title is at most 500 bytes.
