@@ -83,13 +83,7 @@ spec fn is_long_enough(show: Show, first: Part, second: Part, gap: Int) -> Bool 
 pub fn passes(show: Show, absent: Set<Name>, plan: Plan) -> Bool {
   claim if result { is_safe(show, absent, plan) }
 
-  if not (casts_pass(show, absent, plan) and order_passes(show, plan) and gaps_pass(show, plan)) {
-    return false
-  }
-
-  proof order_rules_out_overlaps(show, plan)
-  proof neighbors_are_enough(show, plan)
-  true
+  casts_pass(show, absent, plan) and order_passes(show, plan) and gaps_pass(show, plan)
 }
 
 fn casts_pass(show: Show, absent: Set<Name>, plan: Plan) -> Bool {
@@ -183,14 +177,4 @@ spec fn arrives_in_time(show: Show, plan: Plan, at: Int, position: Int) -> Bool 
       }
     }
   }
-}
-
-proof fn order_rules_out_overlaps(show: Show, plan: Plan) {
-  require is_in_order(show, plan)
-  claim nobody_is_in_two_places(show, plan)
-}
-
-proof fn neighbors_are_enough(show: Show, plan: Plan) {
-  require is_in_order(show, plan), all_arrive_in_time(show, plan)
-  claim everybody_has_time(show, plan)
 }
