@@ -51,6 +51,7 @@ pub fn Night.forget_duty(edit self, duty: Name) { @rulings.swap_remove(duty) }
 
 pub fn Night.forget_performer(edit self, performer: Name) {
   @absent.swap_remove(performer)
+  @sheets.remove(performer)
   @take_back_from(performer)
 }
 

@@ -207,3 +207,13 @@ test "a name that's used again inherits nothing" {
   expect send(edit state, "STATUS").contains("out: nobody")
   expect send(edit state, "PROPOSE").ends_with("3 as usual\nOK proposal 4: ready")
 }
+
+test "a newcomer isn't shown the sheet of someone who left with the same name" {
+  var state = ball()
+  send_all(edit state, "OUT ann\nPROPOSE\nPUBLISH 1\nDROP PERFORMER sam\nPERFORMER sam")
+  expect send(edit state, "SHEET sam") == """
+      HOLD    Things have changed since this was published. Ask the captain.
+    OK sam, first-night: plan 1
+    """
+  expect send(edit state, "STATUS").contains("published: 1 (ON HOLD), with sheets for cal\n")
+}
