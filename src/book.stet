@@ -23,6 +23,17 @@ pub Book is store.Tables
 pub fn Book.new() -> Book { Book {} }
 
 pub fn Book.show(self) -> Show {
+  claim result.is_in_running_order()
+
+  // Plans are checked against all that the book holds, and nothing else.
+  claim is_permutation(result.duties, @duties.entries().map(entry => entry.1))
+  claim every name: Name {
+    identical(result.performers.get(name), @performers.row(name))
+  }
+
+  claim every name: Name { result.costumes.get(name) == @costumes.row(name) }
+  claim every ends: (Name, Name) { result.crossings.get(ends) == @crossings.row(ends)?.takes }
+
   Show {
     performers: @performers.all().to_map(),
     costumes: @costumes.all().to_map(),

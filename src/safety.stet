@@ -1,4 +1,4 @@
-// What makes a plan safe to perform, and a check that's proved to accept only such plans. The
+// What makes a plan safe to perform, and a check that's proved to accept just those plans. The
 // planner isn't proved, so everything that it proposes goes through this check.
 import ./show { Duty, Name, Part, Plan, Show }
 
@@ -19,7 +19,7 @@ spec fn all_cast_properly(show: Show, absent: Set<Name>, plan: Plan) -> Bool {
 
 spec fn is_proper_cast(show: Show, absent: Set<Name>, duty: Duty, cast: [Name]) -> Bool {
   cast.size == duty.parts.size
-    and (every performer in cast { not absent.has(performer) })
+    and (every performer in cast { show.performers.has(performer) and not absent.has(performer) })
     and if duty.kind is :lift {
       cast[0] != cast[1] and duty.cleared.has((cast[0], cast[1]))
     } else {
@@ -82,6 +82,8 @@ spec fn is_long_enough(show: Show, first: Part, second: Part, gap: Int) -> Bool 
 
 pub fn passes(show: Show, absent: Set<Name>, plan: Plan) -> Bool {
   claim if result { is_safe(show, absent, plan) }
+  claim if show.is_in_running_order() and is_safe(show, absent, plan) { result }
+  claim never panics
 
   casts_pass(show, absent, plan) and order_passes(show, plan) and gaps_pass(show, plan)
 }
@@ -95,7 +97,7 @@ fn casts_pass(show: Show, absent: Set<Name>, plan: Plan) -> Bool {
 fn cast_passes(show: Show, absent: Set<Name>, duty: Duty, cast: [Name]) -> Bool {
   claim result == (cast.size == 0 or is_proper_cast(show, absent, duty, cast))
 
-  if cast.any(performer => absent.has(performer)) { return false }
+  if cast.any(name => absent.has(name) or not show.performers.has(name)) { return false }
   track = duty.parts[0].track
   match cast {
     [] => true
@@ -123,7 +125,7 @@ fn pair_passes(plan: Plan, first: Duty, second: Duty) -> Bool {
 }
 
 fn gaps_pass(show: Show, plan: Plan) -> Bool {
-  claim if result { all_arrive_in_time(show, plan) }
+  claim result == all_arrive_in_time(show, plan)
 
   every at, duty in show.duties {
     every position in 0..plan.cast(duty).size { arrival_passes(show, plan, at, position) }
@@ -131,7 +133,7 @@ fn gaps_pass(show: Show, plan: Plan) -> Bool {
 }
 
 fn arrival_passes(show: Show, plan: Plan, at: Int, position: Int) -> Bool {
-  claim if result { arrives_in_time(show, plan, at, position) }
+  claim result == arrives_in_time(show, plan, at, position)
 
   second = show.duties[at]
   performer = plan.cast(second)[position]

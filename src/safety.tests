@@ -61,3 +61,13 @@ test "a cast has to be in, know the duty and be cleared" {
     expect not accepts(script, casting)
   }
 }
+
+test "someone who isn't in the company can't be cast, even if a duty still lists them" {
+  var tonight = company_with("LINE toast ball 0:00-0:10 essential ann coat left left").book.show()
+  tonight.duties[0].known_by.add("sam")
+  var plan = Plan {}
+  plan.casts["toast"] = ["sam"]
+  expect passes(tonight, Set(), plan)
+  tonight.performers.swap_remove("sam")
+  expect not passes(tonight, Set(), plan)
+}

@@ -54,6 +54,12 @@ pub data Show {
   duties: List<Duty>,  // in the order that they start
 }
 
+pub spec fn Show.is_in_running_order(self) -> Bool {
+  every j in 0..@duties.size {
+    every i in 0..j { @duties[i].span.start <= @duties[j].span.start }
+  }
+}
+
 // Who does each part of a duty. It's empty if nobody does.
 pub type Cast = List<Name>
 
