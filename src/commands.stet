@@ -9,6 +9,13 @@ import ./views
 
 // `state` is a draft, which is discarded if the command is refused.
 pub fn run(edit state: State, command: Command) -> Reply {
+  // PUBLISH is accepted just when it names a proposal that's up to date and settled.
+  claim if command is :publish(number) {
+    succeeds == (old state).night.is_ready((old state).book.show(), number)
+  }
+
+  claim if command is :propose { succeeds and state.night.is_proposal_current }
+
   match command {
     :edit_book(change) => {
       state.edit_book(change)

@@ -83,7 +83,7 @@ pub fn Night.propose(edit self, show: Show) {
   claim safety.is_safe(show, @absent, @split.plan)
 
   split = planner.propose(show, @absent, @split.plan, @rulings)
-  if not safety.passes(show, @absent, split.plan) { panic("the planner made an unsafe plan") }
+  safety.insist(show, @absent, split.plan)
   @split = split
   @proposal_number += 1
   @is_proposal_current = true
@@ -164,6 +164,10 @@ pub fn Night.publish(edit self, show: Show, number: Int) {
     safety.is_safe(staged, absent, plan) and is_settled(staged, old @rulings, plan)
   }
 
+  // It's refused only if the proposal is out of date, isn't the one named, or isn't settled.
+  claim succeeds == (old self).is_ready(show, number)
+  claim if succeeds { @edition == Edition { number, is_on_hold: false } }
+
   @check_publishable(show, number)
   written = sheets.write_all(show, @absent, @split.plan)
   @sheets.clear()
@@ -178,10 +182,13 @@ spec fn is_settled(show: Show, rulings: Map<Name, Ruling>, plan: Plan) -> Bool {
   }
 }
 
+pub spec fn Night.is_ready(self, show: Show, number: Int) -> Bool {
+  @is_proposal_current and number == @proposal_number and is_settled(show, @rulings, @split.plan)
+}
+
 fn Night.check_publishable(self, show: Show, number: Int) {
-  claim if succeeds { @is_proposal_current and number == @proposal_number }
+  claim succeeds == @is_ready(show, number)
   claim if succeeds { safety.is_safe(show, @absent, @split.plan) }
-  claim if succeeds { is_settled(show, @rulings, @split.plan) }
 
   @check_proposal_is_current()
   if number != @proposal_number {
@@ -196,7 +203,7 @@ fn Night.check_publishable(self, show: Show, number: Int) {
     fail Refusal(:unapproved, "CUT or GIVE {@list(show, :cut_proposed)}")
   }
 
-  if not safety.passes(show, @absent, @split.plan) { panic("a current proposal is unsafe") }
+  safety.insist(show, @absent, @split.plan)
 }
 
 fn Night.list(self, show: Show, fate: Fate) -> Text {

@@ -80,6 +80,20 @@ spec fn is_long_enough(show: Show, first: Part, second: Part, gap: Int) -> Bool 
 
 // ## The check
 
+// Stops the command if a plan is unsafe, which only a bug can cause.
+pub fn insist(show: Show, absent: Set<Name>, plan: Plan) {
+  claim is_safe(show, absent, plan)
+  claim before reject {
+    not (show.is_in_running_order() and is_safe(show, absent, plan))
+  }
+
+  claim never panics except [reject]
+
+  if not passes(show, absent, plan) { reject() }
+}
+
+fn reject() -> never { panic("a proposal is unsafe") }
+
 pub fn passes(show: Show, absent: Set<Name>, plan: Plan) -> Bool {
   claim if result { is_safe(show, absent, plan) }
   claim if show.is_in_running_order() and is_safe(show, absent, plan) { result }
