@@ -22,8 +22,16 @@ pub Book is store.Tables
 
 pub fn Book.new() -> Book { Book {} }
 
+// Each duty is filed under its own name, so a plan or a ruling that names it means no other.
+pub spec fn Book.is_valid(self) -> Bool {
+  every name: Name {
+    if @duties.row(name) is some(duty) { duty.name == name }
+  }
+}
+
 pub fn Book.show(self) -> Show {
   claim result.is_in_running_order()
+  claim if @is_valid() { result.has_distinct_duties() }
 
   // Plans are checked against all that the book holds, and nothing else.
   claim is_permutation(result.duties, @duties.entries().map(entry => entry.1))
@@ -34,12 +42,21 @@ pub fn Book.show(self) -> Show {
   claim every name: Name { result.costumes.get(name) == @costumes.row(name) }
   claim every ends: (Name, Name) { result.crossings.get(ends) == @crossings.row(ends)?.takes }
 
+  spec filed = @duties.entries().map(entry => entry.1)
+  prove @duties.entries().all_distinct(entry => entry.0)
+  prove if @is_valid() {
+    every entry in @duties.entries() { entry.1.name == entry.0 }
+  }
+
+  prove if @is_valid() { filed.all_distinct(duty => duty.name) }
+  duties = @duties.all().values().sorted_by(duty => duty.span.start)
+  proof permutation_distinct(duties, filed, duty => duty.name)
   Show {
     performers: @performers.all().to_map(),
     costumes: @costumes.all().to_map(),
     crossings: Map.of(@crossings.all().to_list(), ((ends, crossing)) => (ends, crossing.takes)),
     scenes: @scenes.all().to_map(),
-    duties: @duties.all().values().sorted_by(duty => duty.span.start),
+    duties,
   }
 }
 
@@ -67,6 +84,8 @@ pub type Edit =
   | unclear(lift: Name, base: Name, flyer: Name)
 
 pub fn Book.apply(edit self, change: Edit) {
+  claim if succeeds and (old self).is_valid() { @is_valid() }
+
   match change {
     :add_performer(name) => add(edit @performers, "performer", name, Performer {})
     :add_place(name) => add(edit @places, "place", name, Place {})
@@ -74,7 +93,7 @@ pub fn Book.apply(edit self, change: Edit) {
     :set_costume(name, costume) => set(edit @costumes, "costume", name, costume)
     :set_scene(name, scene) => set(edit @scenes, "scene", name, scene)
     :add_duty(duty) => @add_duty(duty)
-    :retime(duty, span) => @duty_to_edit(duty).span = span
+    :retime(name, span) => @save_duty(Duty { ..@duty(name), span })
     :drop_duty(name) => {
       check_declared(@duties, "duty", name)
       @duties.remove(name)
@@ -111,15 +130,20 @@ fn Book.add_duty(edit self, duty: Duty) {
 
 // Removes every mention, so that a newcomer with the same name inherits no clearances.
 fn Book.drop_performer(edit self, name: Name) {
+  claim if succeeds and (old self).is_valid() { @is_valid() }
+
   @check_performer(name)
   for duty in @duties.all().values() {
+    invariant if (old self).is_valid() { @is_valid() }
+
     if duty.usual_cast().has(name) {
       fail Refusal(:exists, "{name} still has a track, which includes {duty.name}")
     }
 
-    edit stored = @duty_to_edit(duty.name)
-    stored.known_by.swap_remove(name)
-    stored.cleared.retain(((base, flyer)) => base != name and flyer != name)
+    var edited = duty
+    edited.known_by.swap_remove(name)
+    edited.cleared.retain(((base, flyer)) => base != name and flyer != name)
+    @save_duty(edited)
   }
 
   @performers.remove(name)
@@ -134,12 +158,13 @@ fn Book.learn(edit self, performer: Name, material: Material) {
     }
     :duty(name) => {
       @check_performer(performer)
-      edit duty = @duty_to_edit(name)
+      var duty = @duty(name)
       if duty.kind is :lift {
         fail Refusal(:usage, "{name} is a lift, so CLEAR a pair for it")
       }
 
       duty.known_by.add(performer)
+      @save_duty(duty)
     }
   }
 }
@@ -149,8 +174,13 @@ fn Book.forget(edit self, performer: Name, material: Material) {
     :track(track) => if not @performer_to_edit(performer).tracks.swap_remove(track) {
       fail Refusal(:missing, "{performer} isn't down as knowing {track}'s track")
     }
-    :duty(duty) => if not @duty_to_edit(duty).known_by.swap_remove(performer) {
-      fail Refusal(:missing, "{performer} isn't down as knowing {duty} by itself")
+    :duty(name) => {
+      var duty = @duty(name)
+      if not duty.known_by.swap_remove(performer) {
+        fail Refusal(:missing, "{performer} isn't down as knowing {name} by itself")
+      }
+
+      @save_duty(duty)
     }
   }
 }
@@ -158,19 +188,23 @@ fn Book.forget(edit self, performer: Name, material: Material) {
 fn Book.clear(edit self, name: Name, base: Name, flyer: Name) {
   for performer in [base, flyer] { @check_performer(performer) }
   check_pair(base, flyer)
-  edit lift = @duty_to_edit(name)
+  var lift = @duty(name)
   if lift.kind is not :lift { fail Refusal(:usage, "{name} isn't a lift") }
   if lift.cleared.size >= max_pairs_per_lift and not lift.cleared.has((base, flyer)) {
     fail Refusal(:full, "there's no room for another pair in {name}")
   }
 
   lift.cleared.add((base, flyer))
+  @save_duty(lift)
 }
 
-fn Book.unclear(edit self, lift: Name, base: Name, flyer: Name) {
-  if not @duty_to_edit(lift).cleared.swap_remove((base, flyer)) {
-    fail Refusal(:missing, "{base} isn't cleared to lift {flyer} in {lift}")
+fn Book.unclear(edit self, name: Name, base: Name, flyer: Name) {
+  var lift = @duty(name)
+  if not lift.cleared.swap_remove((base, flyer)) {
+    fail Refusal(:missing, "{base} isn't cleared to lift {flyer} in {name}")
   }
+
+  @save_duty(lift)
 }
 
 fn Book.performer_to_edit(edit self, name: Name) -> edit Performer fails Refusal {
@@ -178,10 +212,7 @@ fn Book.performer_to_edit(edit self, name: Name) -> edit Performer fails Refusal
   performer
 }
 
-fn Book.duty_to_edit(edit self, name: Name) -> edit Duty fails Refusal {
-  edit duty = @duties.get_to_edit(name) else fail reply.missing("duty", name)
-  duty
-}
+fn Book.save_duty(edit self, take duty: Duty) { @duties.put(duty.name, duty) }
 
 fn check_pair(base: Name, flyer: Name) {
   if base == flyer {

@@ -9,6 +9,8 @@ import ./views
 
 // `state` is a draft, which is discarded if the command is refused.
 pub fn run(edit state: State, command: Command) -> Reply {
+  claim if succeeds and (old state).is_valid() { state.is_valid() }
+
   // PUBLISH is accepted just when it names a proposal that's up to date and settled.
   claim if command is :publish(number) {
     succeeds == (old state).night.is_ready((old state).book.show(), number)

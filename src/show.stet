@@ -60,6 +60,12 @@ pub spec fn Show.is_in_running_order(self) -> Bool {
   }
 }
 
+pub spec fn Show.has_distinct_duties(self) -> Bool {
+  every j in 0..@duties.size {
+    every i in 0..j { @duties[i].name != @duties[j].name }
+  }
+}
+
 // Who does each part of a duty. It's empty if nobody does.
 pub type Cast = List<Name>
 
@@ -71,6 +77,10 @@ pub fn Plan.cast(self, duty: Duty) -> [Name] { @casts.get(duty.name) else [] }
 pub fn Duty.usual_cast(self) -> Cast { @parts.map(part => part.track) }
 
 pub fn Show.usual_plan(self) -> Plan {
+  claim if @has_distinct_duties() {
+    every duty in @duties { result.cast(duty) == duty.parts.map(part => part.track) }
+  }
+
   Plan { casts: Map.of(@duties, duty => (duty.name, duty.usual_cast())) }
 }
 

@@ -8,8 +8,14 @@ pub type State { pub readonly book: Book = Book.new(), pub night: Night = Night.
 pub State is store.Tables
 
 pub State is saved_state.Stored {
-  fn rules(_before: State, _after: State, edit _tx: saved_state.Tx) {}
+  fn rules(before: State, after: State, edit _tx: saved_state.Tx) {
+    proved require if before.is_valid() { after.is_valid() }
+  }
 }
+
+pub spec fn State.is_valid(self) -> Bool { @book.is_valid() }
+
+pub proof fn new_state_is_valid() { claim State {}.is_valid() }
 
 pub const database = saved_state.Database<State>.new()
 
