@@ -164,6 +164,11 @@ pub fn Night.publish(edit self, show: Show, number: Int) {
     safety.is_safe(staged, absent, plan) and is_settled(staged, old @rulings, plan)
   }
 
+  // The sheets that are saved are that plan's.
+  claim if succeeds and show.has_distinct_duties() {
+    are_sheets_of(@sheets, show, @absent, @split.plan)
+  }
+
   // It's refused only if the proposal is out of date, isn't the one named, or isn't settled.
   claim succeeds == (old self).is_ready(show, number)
   claim if succeeds { @edition == Edition { number, is_on_hold: false } }
@@ -174,6 +179,22 @@ pub fn Night.publish(edit self, show: Show, number: Int) {
   for performer, sheet in written { @sheets.put(performer, sheet) }
 
   @edition = Edition { number }
+}
+
+// Everyone who's in is told of all their changes, and nobody else has a sheet.
+spec fn are_sheets_of(
+  saved: store.Table<Name, Sheet>,
+  show: Show,
+  absent: Set<Name>,
+  plan: Plan,
+) -> Bool {
+  every performer: Name {
+    if show.performers.has(performer) and not absent.has(performer) {
+      sheets.tells(saved.row(performer)?.lines else [], show, plan, performer)
+    } else {
+      saved.row(performer) is none
+    }
+  }
 }
 
 spec fn is_settled(show: Show, rulings: Map<Name, Ruling>, plan: Plan) -> Bool {

@@ -76,10 +76,12 @@ pub fn Plan.cast(self, duty: Duty) -> [Name] { @casts.get(duty.name) else [] }
 
 pub fn Duty.usual_cast(self) -> Cast { @parts.map(part => part.track) }
 
+pub spec fn Show.is_usual(self, plan: Plan) -> Bool {
+  every duty in @duties { plan.cast(duty) == duty.parts.map(part => part.track) }
+}
+
 pub fn Show.usual_plan(self) -> Plan {
-  claim if @has_distinct_duties() {
-    every duty in @duties { result.cast(duty) == duty.parts.map(part => part.track) }
-  }
+  claim if @has_distinct_duties() { @is_usual(result) }
 
   Plan { casts: Map.of(@duties, duty => (duty.name, duty.usual_cast())) }
 }

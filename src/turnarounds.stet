@@ -18,9 +18,31 @@ fn last_appearance(plan: Plan, duties: [Duty], performer: Name) -> Appearance? {
   appearance_in(plan, try duties.last_where(duty => plan.cast(duty).has(performer)), performer)
 }
 
+// Whether a performer has to change or cross before a duty, in a way that they usually don't.
+pub spec fn is_new(show: Show, usual: Plan, plan: Plan, at: Int, performer: Name) -> Bool {
+  any earlier in 0..at {
+    route(show, plan, earlier, at, performer) is some((a, b))
+      and route(show, usual, earlier, at, performer) != (a, b)
+      and show.duties[earlier].parts.get(a) is some(first)
+      and show.duties[at].parts.get(b) is some(second)
+      and (first.costume != second.costume or first.to != second.from)
+  }
+}
+
+// A performer's positions in the casts of two duties, if they go straight from one to the other.
+spec fn route(show: Show, plan: Plan, from: Int, to: Int, performer: Name) -> (Int, Int)? {
+  if not (0 <= from < to < show.duties.size) { return none }
+  if any k in from + 1..to { plan.cast(show.duties[k]).has(performer) } { return none }
+  leaving = try plan.cast(show.duties[from]).find_where(name => name == performer)
+  entering = try plan.cast(show.duties[to]).find_where(name => name == performer)
+  (leaving, entering)
+}
+
 // Describes the change and the crossing before a performer's duty, unless there's nothing to do or
 // it's one that they make every night.
 pub fn unfamiliar(show: Show, usual: Plan, plan: Plan, at: Int, performer: Name) -> Text? {
+  claim (result is not none) == is_new(show, usual, plan, at, performer)
+
   (first, second) = try leading_to(show, plan, at, performer)
   if leading_to(show, usual, at, performer) == (first, second) { return none }
   if steps(first.part(), second.part()).is_empty() { return none }

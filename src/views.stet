@@ -42,6 +42,17 @@ fn roll(names: [Name]) -> Text {
 }
 
 pub fn sheet(night: Night, performer: Name) -> Reply {
+  // The whole sheet is shown, under a warning if it's on hold.
+  spec saved = night.sheets.row(performer)?.lines else []
+  claim match night.edition {
+    none => result.lines.is_empty()
+    some(edition) if edition.is_on_hold =>
+      result.lines is [warning, ..] and warning.starts_with("HOLD") and result.lines[1..] == saved
+    some(_) if saved.size > 0 => result.lines == saved
+    some(_) if night.absent.has(performer) => result.lines is ["You're marked out."]
+    some(_) => result.lines is ["Your track is as usual."]
+  }
+
   heading = "{performer}, {night.name}"
   edition = night.edition else return Reply { summary: "{heading}: nothing is published yet" }
   var lines = night.sheets.get(performer)?.lines else []
