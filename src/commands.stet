@@ -3,6 +3,7 @@ import ./night { Night }
 import ./protocol { Command, Query }
 import ./reply { Refusal, Reply }
 import ./review
+import ./safety
 import ./show { Duty, Name, Show }
 import ./state { State }
 import ./views
@@ -11,11 +12,17 @@ import ./views
 pub fn run(edit state: State, command: Command) -> Reply {
   claim if succeeds and (old state).is_valid() { state.is_valid() }
 
+  // Only PUBLISH lifts a hold, or alters a sheet that the cast are following.
+  claim if succeeds and state.night.is_live() and command is not :publish(_) {
+    (old state).night.is_live() and identical(state.night.sheets, (old state).night.sheets)
+  }
+
   // PUBLISH is accepted just when it names a proposal that's up to date and settled.
   claim if command is :publish(number) {
     succeeds == (old state).night.is_ready((old state).book.show(), number)
   }
 
+  claim before safety.reject { not (command is :publish(_) and (old state).is_valid()) }
   claim if command is :propose { succeeds and state.night.is_proposal_current }
 
   match command {

@@ -12,6 +12,14 @@ import ./sign_in
 import ./state { database }
 import ./talk
 
+// There's no other way to change what's saved.
+claim never uses saved_state.Store except [
+  talk.save,
+  saved_state.Database.state,
+  saved_state.Database.watch,
+  saved_state.Database.attend,  // the store's own upkeep
+]
+
 data Options is cli.Cli {
   listen: net.Address,  // where consoles connect
 }

@@ -29,6 +29,25 @@ pub Night is store.Tables
 
 pub fn Night.new() -> Night { Night {} }
 
+// Whether the cast are being told to follow their sheets.
+pub spec fn Night.is_live(self) -> Bool { @edition is some(edition) and not edition.is_on_hold }
+
+// Whatever is presented as up to date is right for this show and tonight's absences. Live sheets
+// needn't be the latest proposal's, since the captain can go on proposing after publishing.
+pub spec fn Night.is_valid(self, show: Show) -> Bool {
+  (if @is_proposal_current { safety.is_safe(show, @absent, @split.plan) })
+    and if @is_live() { stand_for_a_safe_plan(@sheets.contents(), show, @absent) }
+}
+
+spec fn stand_for_a_safe_plan(saved: SpecMap<Name, Sheet>, show: Show, absent: Set<Name>) -> Bool {
+  opaque
+  any plan: Plan {
+    are_sheets_of(saved, show, absent, plan)
+      and safety.is_safe(show, absent, plan)
+      and every duty in show.duties { duty.need is :optional or plan.cast(duty).size > 0 }
+  }
+}
+
 pub fn Night.begin(edit self, name: Name) {
   // Otherwise a line that was sent twice would wipe out the evening's work.
   if name == @name { fail Refusal(:exists, "{name} has already begun") }
@@ -166,8 +185,10 @@ pub fn Night.publish(edit self, show: Show, number: Int) {
 
   // The sheets that are saved are that plan's.
   claim if succeeds and show.has_distinct_duties() {
-    are_sheets_of(@sheets, show, @absent, @split.plan)
+    are_sheets_of(@sheets.contents(), show, @absent, @split.plan) and @is_valid(show)
   }
+
+  claim identical(self, Night { ..old self, edition: @edition, sheets: @sheets })
 
   // It's refused only if the proposal is out of date, isn't the one named, or isn't settled.
   claim succeeds == (old self).is_ready(show, number)
@@ -183,16 +204,16 @@ pub fn Night.publish(edit self, show: Show, number: Int) {
 
 // Everyone who's in is told of all their changes, and nobody else has a sheet.
 spec fn are_sheets_of(
-  saved: store.Table<Name, Sheet>,
+  saved: SpecMap<Name, Sheet>,
   show: Show,
   absent: Set<Name>,
   plan: Plan,
 ) -> Bool {
   every performer: Name {
     if show.performers.has(performer) and not absent.has(performer) {
-      sheets.tells(saved.row(performer)?.lines else [], show, plan, performer)
+      sheets.tells(saved.get(performer)?.lines else [], show, plan, performer)
     } else {
-      saved.row(performer) is none
+      saved.get(performer) is none
     }
   }
 }

@@ -9,11 +9,20 @@ pub State is store.Tables
 
 pub State is saved_state.Stored {
   fn rules(before: State, after: State, edit _tx: saved_state.Tx) {
-    proved require if before.is_valid() { after.is_valid() }
+    proved require if before.book.is_valid() { after.book.is_valid() }
+
+    // Any change to the book or the absences withdraws the proposal and puts the sheets on hold.
+    proved require if after.night.is_proposal_current or after.night.is_live() {
+      identical(after.book, before.book) and after.night.absent == before.night.absent
+    }
   }
 }
 
-pub spec fn State.is_valid(self) -> Bool { @book.is_valid() }
+// Every command is proved to keep this true, and nothing tests it as the server runs. It can't be
+// one of the rules above, which may only call code that's proved to return.
+pub spec fn State.is_valid(self) -> Bool {
+  @book.is_valid() and if @book.show() returns show { @night.is_valid(show) }
+}
 
 pub proof fn new_state_is_valid() { claim State {}.is_valid() }
 

@@ -94,9 +94,25 @@ fn respond(line: [u8]) -> Text {
 fn carry_out(request: protocol.Request) -> Reply {
   match request {
     :query(query) => commands.answer(database.state(), query)
-    :command(command) =>
-      database.change(rules.no_caller(), (state, _) => commands.run(edit state, command))
+    :command(command) => save(command)
   }
+}
+
+fn save(command: protocol.Command) -> Reply {
+  claim saved_state.Database.change.calls.size <= 1
+
+  database.change(rules.no_caller(), (state, _) => {
+    // What's saved is just what the command makes of the state, so its claims cover every save.
+    claim before commands.run(given, asked) {
+      identical(given, old state) and identical(asked, command)
+    }
+
+    claim if succeeds {
+      any commands.run(left, _) returned _ { identical(left, state) }
+    }
+
+    commands.run(edit state, command)
+  })
 }
 
 fn report_unsaved(failure: error.Error) -> Text {
