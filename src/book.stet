@@ -64,6 +64,10 @@ pub fn Book.duty(self, name: Name) -> Duty {
   @duties.get(name) else fail reply.missing("duty", name)
 }
 
+pub spec fn Book.has_optional(self, name: Name) -> Bool {
+  @duties.row(name)?.need is some(:optional)
+}
+
 pub fn Book.check_performer(self, name: Name) { check_declared(@performers, "performer", name) }
 
 pub type Material = track(Name) | duty(Name)

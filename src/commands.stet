@@ -10,19 +10,44 @@ import ./views
 
 // `state` is a draft, which is discarded if the command is refused.
 pub fn run(edit state: State, command: Command) -> Reply {
-  claim if succeeds and (old state).is_valid() { state.is_valid() }
+  spec was = old state
+  claim if succeeds and was.is_valid() { state.is_valid() }
 
   // Only PUBLISH lifts a hold, or alters a sheet that the cast are following.
   claim if succeeds and state.night.is_live() and command is not :publish(_) {
-    (old state).night.is_live() and identical(state.night.sheets, (old state).night.sheets)
+    was.night.is_live() and identical(state.night.sheets, was.night.sheets)
+  }
+
+  // Only a CUT of a duty marks it as cut, and the mark doesn't outlast the night or the duty.
+  claim every duty: Name {
+    if succeeds and was.book.is_valid() and state.night.is_cut(duty) {
+      command == :cut(duty)
+        or (was.night.is_cut(duty)
+          and state.night.name == was.night.name
+          and command is not :begin_night(_)
+          and not (command is :edit_book(:drop_duty(dropped)) and dropped == duty))
+    }
+  }
+
+  // CUT is accepted just for an optional duty, while the proposal is up to date.
+  claim if command is :cut(name) and was.book.is_valid() {
+    succeeds == (was.night.is_proposal_current and was.book.has_optional(name))
+      and if succeeds { state.night.is_cut(name) }
+  }
+
+  // A number never stands for two plans, so PUBLISH names the one that was reviewed.
+  claim if succeeds {
+    state.night.proposal_number > was.night.proposal_number
+      or (state.night.proposal_number == was.night.proposal_number
+        and if state.night.is_proposal_current {
+          was.night.is_proposal_current and identical(state.night.split, was.night.split)
+        })
   }
 
   // PUBLISH is accepted just when it names a proposal that's up to date and settled.
-  claim if command is :publish(number) {
-    succeeds == (old state).night.is_ready((old state).book.show(), number)
-  }
+  claim if command is :publish(number) { succeeds == was.night.is_ready(was.book.show(), number) }
 
-  claim before safety.reject { not (command is :publish(_) and (old state).is_valid()) }
+  claim before safety.reject { not (command is :publish(_) and was.is_valid()) }
   claim if command is :propose { succeeds and state.night.is_proposal_current }
 
   match command {

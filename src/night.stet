@@ -136,6 +136,8 @@ pub fn Night.fate(self, duty: Duty) -> Fate {
 // ## Rulings
 // Each one makes a new proposal.
 
+pub spec fn Night.is_cut(self, duty: Name) -> Bool { @rulings.get(duty) is some(:cut) }
+
 pub fn Night.give(edit self, show: Show, duty: Duty, cast: Cast) {
   if cast.size != duty.parts.size {
     fail Refusal(:usage, "{duty.name} takes {duty.parts.size.with_noun("performer", "performers")}")

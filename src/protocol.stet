@@ -76,6 +76,11 @@ pub fn parse_login(line: [u8]) -> Text? {
 }
 
 pub fn parse(line: [u8]) -> Request {
+  // Only the words "CUT duty" approve a cut.
+  claim if succeeds and result is :command(:cut(duty)) {
+    line.word_list() is [verb, name] and verb.upper_ascii() == "CUT" and name.lower_ascii() == duty
+  }
+
   text = line.utf8() else fail Refusal(:usage, "a line has to be UTF-8")
   words = text.words().list()
   verb = (words.first() else "").upper_ascii()

@@ -83,6 +83,13 @@ fn next_line(edit connection: listener.Connection) -> List<u8>? {
 }
 
 fn respond(line: [u8]) -> Text {
+  // A line saves only the command that it spells, and only once.
+  claim before save(command) {
+    not save called and any protocol.parse(parsed) returned :command(asked) {
+      parsed == line and identical(asked, command)
+    }
+  }
+
   carry_out(protocol.parse(line)).render() catch e {
     match e {
       Refusal(refusal) => refusal.render()
