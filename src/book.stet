@@ -68,6 +68,8 @@ pub spec fn Book.has_optional(self, name: Name) -> Bool {
   @duties.row(name)?.need is some(:optional)
 }
 
+pub spec fn Book.has_performer(self, name: Name) -> Bool { @performers.row(name) is not none }
+
 pub fn Book.check_performer(self, name: Name) { check_declared(@performers, "performer", name) }
 
 pub type Material = track(Name) | duty(Name)

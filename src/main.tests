@@ -6,6 +6,7 @@ with scenarios
 
 const captain_token = "0123456789abcdef-kim"
 const sam_token = "0123456789abcdef-sam"
+const bea_token = "0123456789abcdef-bea"
 
 fn with_server(scenario: fn()) {
   scenarios.run(
@@ -14,7 +15,7 @@ fn with_server(scenario: fn()) {
       "--listen",
       "127.0.0.1:8090",
       "CAPTAIN_TOKENS=kim:{captain_token}",
-      "CAST_TOKENS=sam:{sam_token}",
+      "CAST_TOKENS=sam:{sam_token},bea:{bea_token}",
     ],
     scenario,
   )
@@ -135,6 +136,31 @@ test "a performer can't change anything, or read another's sheet" {
 
     expect send("desk", "STATUS")
       == "  out: ann\n  proposal: 1\n  published: nothing\nOK first-night"
+  })
+}
+
+test "two performers who sign in while the captain publishes are each sent just their own sheet" {
+  with_server(() => {
+    prepare_night()
+    _ = send("desk", "PROP fan ball 5:00-5:10 optional bea coat left left")
+    expect send("desk", "PROPOSE\nCUT fan").ends_with("OK proposal 3: ready")
+    (_, to_sam, to_bea) = simulate(
+      only: [],
+      () => tasks.all(
+        () => send("desk", "PUBLISH 3"),
+        () => send("sam", "LOGIN {sam_token}"),
+        () => send("bea", "LOGIN {bea_token}"),
+      ),
+    )
+
+    expect to_sam.trim_prefix("{no_sheet}\n") == """
+        COVER   1:00-1:30 line toast (ball) for ann, left to left in coat
+      OK sam, first-night: plan 3
+      """
+    expect to_bea.trim_prefix("OK bea, first-night: nothing is published yet\n") == """
+        SKIP    5:00-5:10 prop fan (ball): it's cut
+      OK bea, first-night: plan 3
+      """
   })
 }
 

@@ -31,10 +31,24 @@ pub fn read_tokens() -> Tokens {
 pub type Caller = captain(Text) | performer(Name)
 
 pub fn identify(socket: net.Conn, line: [u8], tokens: Tokens) -> Caller {
+  claim if succeeds {
+    match result {
+      :captain(name) => has_shown_token(line, tokens.captains, name)
+      :performer(name) => has_shown_token(line, tokens.cast, name)
+    }
+  }
+
   token = protocol.parse_login(line) else fail Refusal(:denied, "begin with LOGIN token")
   if owner(socket, token, tokens.captains) is some(name) { return :captain(name) }
   name = owner(socket, token, tokens.cast) else fail Refusal(:denied, "that token is wrong")
   :performer(Name(name))
+}
+
+// The library found the line's token in this list, under this name.
+spec fn has_shown_token(line: [u8], list: config.Tokens, name: Str) -> Bool {
+  any auth_throttle.verify_token_text(_, token, searched) returned :valid(found) {
+    protocol.parse_login(line) == token and identical(searched, list) and found == name
+  }
 }
 
 fn owner(socket: net.Conn, token: Str, tokens: config.Tokens) -> Text? {

@@ -14,6 +14,9 @@ import ./state { State, database }
 
 const max_line_size = 4_096
 
+const not_for_performers: Text =
+  Refusal(:denied, "a performer can only send SHEET or QUIT").render()
+
 pub const options: listener.Options = listener.Options {
   request_read_timeout: 60s,
   shutdown_timeout: 8s,
@@ -24,6 +27,20 @@ pub const options: listener.Options = listener.Options {
 pub fn handle_connection(edit connection: listener.Connection, tokens: sign_in.Tokens) {
   // Nothing is changed for a connection that hasn't signed in as a captain.
   claim before saved_state.Database.change { sign_in.identify returned :captain(_) }
+
+  // A stranger is told only why they were refused, and a performer is sent only their own sheet.
+  claim before listener.Connection.send(_, bytes) {
+    sign_in.identify returned :captain(_)
+      or (any sign_in.identify failed refusal { bytes == refusal.render().bytes })
+      or any sign_in.identify returned :performer(name) { is_for_performer(bytes, name) }
+  }
+
+  claim never uses network.io except [
+    sign_in.identify,
+    listener.Connection.send,
+    listener.Connection.read_line,
+    listener.Connection.read_line_or,
+  ]
 
   first_line = next_line(edit connection) else return
 
@@ -37,6 +54,11 @@ pub fn handle_connection(edit connection: listener.Connection, tokens: sign_in.T
     :captain(name) => serve_captain(edit connection, name)
     :performer(name) => serve_performer(edit connection, name)
   }
+}
+
+spec fn is_for_performer(bytes: [u8], name: Name) -> Bool {
+  bytes == not_for_performers.bytes
+    or any render_sheet(_, whose) returned sheet { whose == name and bytes == sheet.bytes }
 }
 
 fn serve_captain(edit connection: listener.Connection, name: Str) {
@@ -63,13 +85,24 @@ fn serve_performer(edit connection: listener.Connection, name: Name) {
     if protocol.asks_for_own_sheet(line) {
       last_sent = none
     } else if not protocol.is_comment(line) {
-      connection.send(Refusal(:denied, "a performer can only send SHEET or QUIT").render())
+      connection.send(not_for_performers)
     }
   }
 }
 
 fn render_sheet(state: State, name: Name) -> Text {
   commands.answer(state, :sheet(name)).render() catch refusal { refusal.render() }
+}
+
+// What a performer is sent doesn't depend on anyone else's sheet or absence, on the proposal, or on
+// anything in the book except that it lists them.
+pub proof fn sheet_shows_nothing_else(one: State, other: State, name: Name) {
+  require one.night.name == other.night.name and one.night.edition == other.night.edition
+  require one.book.has_performer(name) == other.book.has_performer(name)
+  require one.night.absent.has(name) == other.night.absent.has(name)
+  require one.night.sheets.row(name) == other.night.sheets.row(name)
+
+  claim render_sheet(one, name) == render_sheet(other, name)
 }
 
 // Returns the next line that asks for something, or none if the client quits.
