@@ -123,6 +123,9 @@ fn respond(line: [u8]) -> Text {
     }
   }
 
+  // A command is answered with ERR unless it has been saved.
+  claim result.starts_with("ERR ") or protocol.parse returned :query(_) or save returned _
+
   carry_out(protocol.parse(line)).render() catch e {
     match e {
       Refusal(refusal) => refusal.render()
@@ -140,6 +143,7 @@ fn carry_out(request: protocol.Request) -> Reply {
 
 fn save(command: protocol.Command) -> Reply {
   claim saved_state.Database.change.calls.size <= 1
+  claim if succeeds { saved_state.Database.change returned _ }
 
   database.change(rules.no_caller(), (state, _) => {
     // What's saved is just what the command makes of the state, so its claims cover every save.
