@@ -72,6 +72,18 @@ pub spec fn Book.has_performer(self, name: Name) -> Bool { @performers.row(name)
 
 pub fn Book.check_performer(self, name: Name) { check_declared(@performers, "performer", name) }
 
+spec fn Book.is_cleared(self, lift: Name, pair: (Name, Name)) -> Bool {
+  @duties.row(lift) is some(duty) and duty.cleared.has(pair)
+}
+
+spec fn Book.clears_no_more_than(self, other: Book) -> Bool {
+  every lift: Name {
+    every pair: (Name, Name) {
+      if @is_cleared(lift, pair) { other.is_cleared(lift, pair) }
+    }
+  }
+}
+
 pub type Material = track(Name) | duty(Name)
 
 pub type Edit =
@@ -91,6 +103,20 @@ pub type Edit =
 
 pub fn Book.apply(edit self, change: Edit) {
   claim if succeeds and (old self).is_valid() { @is_valid() }
+
+  // A pair is cleared only by an edit that names them and that lift, and only until it's withdrawn.
+  claim every name: Name {
+    every pair: (Name, Name) {
+      if succeeds and (old self).is_valid() and @is_cleared(name, pair) {
+        match change {
+          :clear(lift, base, flyer) if lift == name and (base, flyer) == pair => true
+          :unclear(lift, base, flyer) if lift == name and (base, flyer) == pair => false
+          :add_duty(duty) if duty.name == name => duty.cleared.has(pair)
+          else => (old self).is_cleared(name, pair)
+        }
+      }
+    }
+  }
 
   match change {
     :add_performer(name) => add(edit @performers, "performer", name, Performer {})
@@ -136,11 +162,11 @@ fn Book.add_duty(edit self, duty: Duty) {
 
 // Removes every mention, so that a newcomer with the same name inherits no clearances.
 fn Book.drop_performer(edit self, name: Name) {
-  claim if succeeds and (old self).is_valid() { @is_valid() }
+  claim if succeeds and (old self).is_valid() { @is_valid() and @clears_no_more_than(old self) }
 
   @check_performer(name)
   for duty in @duties.all().values() {
-    invariant if (old self).is_valid() { @is_valid() }
+    invariant if (old self).is_valid() { @is_valid() and @clears_no_more_than(old self) }
 
     if duty.usual_cast().has(name) {
       fail Refusal(:exists, "{name} still has a track, which includes {duty.name}")

@@ -35,6 +35,19 @@ pub fn run(edit state: State, command: Command) -> Reply {
       and if succeeds { state.night.is_cut(name) }
   }
 
+  // A performer is out from their OUT until their IN, the next night or their leaving the company.
+  claim every name: Name {
+    if succeeds {
+      state.night.absent.has(name) == match command {
+        :mark_out(names) if names.has(name) => true
+        :mark_in(names) if names.has(name) => false
+        :begin_night(_) => false
+        :edit_book(:drop_performer(dropped)) if dropped == name => false
+        else => was.night.absent.has(name)
+      }
+    }
+  }
+
   // A number never stands for two plans, so PUBLISH names the one that was reviewed.
   claim if succeeds {
     state.night.proposal_number > was.night.proposal_number

@@ -81,6 +81,9 @@ pub fn parse(line: [u8]) -> Request {
     line.word_list() is [verb, name] and verb.upper_ascii() == "CUT" and name.lower_ascii() == duty
   }
 
+  // A new lift has nobody cleared for it, not even its usual pair.
+  claim if succeeds and result is :command(:edit_book(:add_duty(duty))) { duty.cleared.is_empty() }
+
   text = line.utf8() else fail Refusal(:usage, "a line has to be UTF-8")
   words = text.words().list()
   verb = (words.first() else "").upper_ascii()
