@@ -91,3 +91,138 @@ test "someone who loses a duty is told of the crossing that it leaves them" {
     OK ann, first-night: plan 2
     """
 }
+
+// ## A plain version of the sheets
+// The claims say which lines a sheet has, and this checks their words. It calls none of the code
+// that writes them.
+
+fn minutes(seconds: Int) -> Text { "{seconds / 60}:{seconds % 60 / 10}{seconds % 10}" }
+
+fn expected_sheet(tonight: Show, plan: Plan, performer: Name) -> List<Text> {
+  var lines = List<Text>()
+  var latest: (Int, Int)? = none, usual_latest: (Int, Int)? = none  // a duty, and a part in it
+  for at, duty in tonight.duties {
+    cast: List<Name> = plan.casts.get(duty.name) else []
+    tracks = duty.parts.map(part => part.track)
+    heading =
+      "{minutes(duty.span.start)}-{minutes(duty.span.end)} {duty.kind.name} {duty.name} (ball)"
+    if cast.find(performer) is some(position) {
+      part = duty.parts[position]
+      if latest is some((earlier, earlier_position))
+          and (latest != usual_latest or part.track != performer) {
+        lines.append(
+          expected_between(tonight, tonight.duties[earlier], earlier_position, duty, part)
+        )
+      }
+
+      opening = if part.track == performer {
+        "PARTNER {heading}"
+      } else {
+        "COVER   {heading} for {part.track}"
+      }
+
+      partner: Text = match (cast.size, position) {
+        (1, _) => ""
+        (_, 0) => ", lifting {cast[1]}"
+        else => ", lifted by {cast[0]}"
+      }
+
+      if cast != tracks {
+        lines.push("{opening}{partner}, {part.from} to {part.to} in {part.costume}")
+      }
+
+      latest = (at, position)
+    } else if tracks.has(performer) {
+      reason = if cast.is_empty() { "it's cut" } else { "it goes to {cast.join(" lifting ")}" }
+      lines.push("SKIP    {heading}: {reason}")
+    }
+
+    if tracks.find(performer) is some(position) { usual_latest = (at, position) }
+  }
+
+  if lines.is_empty() { ["Your track is as usual."] } else { lines }
+}
+
+fn expected_between(
+  tonight: Show,
+  first: Duty,
+  position: Int,
+  second: Duty,
+  next: show.Part,
+) -> List<Text> {
+  worn = first.parts[position]
+  var steps = List<Text>(), needed = 0
+  if worn.costume != next.costume {
+    steps.push("change {worn.costume} to {next.costume}")
+    needed += tonight.costumes[worn.costume].to_take_off + tonight.costumes[next.costume].to_put_on
+  }
+
+  if worn.to != next.from {
+    steps.push("cross {worn.to} to {next.from}")
+    needed += tonight.crossings[(worn.to, next.from)]
+  }
+
+  if steps.is_empty() { return [] }
+  gap = second.span.start - first.span.end
+  ["BETWEEN after {first.name}, {steps.join(" and ")} (takes {minutes(needed)} of {minutes(gap)})"]
+}
+
+// Unlike the test above, this often leaves a change without a new proposal, or that unpublished.
+fn random_step(edit rng: random.Rng, state: State) -> Text {
+  duty = "d{rng.below(duty_count)}"
+  minute = rng.below(5)
+  match rng.below(16) {
+    0..=3 => random_command(edit rng)
+    4 => "RETIME {duty} {minute}:00-{minute}:20"
+    5 => "COSTUME gown 0:{pick(edit rng, "01 45")} 0:02"
+    6 => if rng.below(2) == 0 {
+      "NIGHT {pick(edit rng, "friday saturday")}"
+    } else {
+      "PERFORMER sam"
+    }
+    7 => "{pick(edit rng, "CUT UNDO")} {duty}"
+    else => step_toward_publishing(state)
+  }
+}
+
+fn step_toward_publishing(state: State) -> Text {
+  if not state.night.is_proposal_current { return "PROPOSE" }
+  duties = state.book.show().duties
+  open = duties.first_where(duty => state.night.fate(duty) is :cut_proposed)
+    else return "PUBLISH {state.night.proposal_number}"
+  "CUT {open.name}"
+}
+
+// A GIVE that has stopped working leaves its duty open, and never with another cast.
+fn expect_rulings_are_obeyed(state: State) {
+  for duty, cast in state.night.split.plan.casts {
+    ruling = state.night.rulings.get(duty) else continue
+    expect ruling == :give(cast)
+  }
+}
+
+test "after every command, each sheet is on hold or is word for word the published plan's" (
+  seed: u32,
+) {
+  var rng = random.new(seed), published: Plan? = none
+  var state = company_with(random_duties(edit rng, duty_count))
+  for _ in 0..24 {
+    line = random_step(edit rng, state)
+    if send(edit state, line).starts_with("ERR") { continue }
+    if line.starts_with("PUBLISH") { published = state.night.split.plan }
+    if line.starts_with("NIGHT") { published = none }
+    if state.night.is_proposal_current { expect_rulings_are_obeyed(state) }
+
+    tonight = state.book.show()
+    for performer, _ in tonight.performers {
+      sheet = send(edit state, "SHEET {performer}")
+      lines: List<Text> = sheet.lines().filter_map(text => "{try text.strip_prefix("  ")}")
+      match published {
+        none => expect lines.is_empty()
+        some(_) if sheet.starts_with("  HOLD") => expect not line.starts_with("PUBLISH")
+        some(_) if state.night.absent.has(performer) => expect lines == ["You're marked out."]
+        some(plan) => expect lines == expected_sheet(tonight, plan, performer)
+      }
+    }
+  }
+}
