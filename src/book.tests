@@ -1,4 +1,4 @@
-import ./helpers { company_with, send }
+import ./helpers { company_with, send, send_all }
 
 test "a track lists a performer's duties in running order" {
   var state = company_with("""
@@ -37,6 +37,11 @@ test "a bad edit is refused with its reason" {
     ("LIFT swan ball 5:00-5:10 optional ann coat left left ann coat left left", "usage"),
     ("SCENE feast \u{1b}[2J", "usage"),
     ("TRACK zed", "missing"),
+    ("WHO cup", "missing"),
+    ("REVIEW feast", "missing"),
+    ("KNOWS sam SCENE ball", "usage"),
+    ("RETIME tray 5:00", "usage"),
+    ("LIFT swan ball 5:00-5:10 optional ann coat left left", "usage"),
   ] {
     expect send(edit state, line).starts_with("ERR {code} ")
   }
@@ -78,4 +83,38 @@ test "a clearance is for one lift and one way round, and nothing else stands in 
   expect send(edit state, "UNCLEAR swan bea sam").starts_with("ERR missing")
   expect send(edit state, "UNCLEAR swan sam bea") == "OK"
   expect send(edit state, "WHO swan") == "OK"
+}
+
+test "a title may have 500 bytes, and no more" {
+  var state = company_with("")
+  expect send(edit state, "SCENE feast {"é".repeat(250)}") == "OK"
+  expect send(edit state, "SCENE feast {"é".repeat(250)}!").starts_with("ERR usage")
+}
+
+test "a lift holds 100 pairs" {
+  var state =
+    company_with("LIFT swan ball 1:00-1:20 optional cal coat left left ann gown left left")
+  for number in 0..50 {
+    send_all(edit state, "PERFORMER p{number}\nCLEAR swan cal p{number}\nCLEAR swan p{number} ann")
+  }
+
+  expect send(edit state, "CLEAR swan cal ann")
+    == "ERR full there's no room for another pair in swan"
+  expect send(edit state, "CLEAR swan cal p0") == "OK"
+}
+
+test "a crossing that's timed again is replaced both ways, and so is a costume" {
+  tonight = company_with("CROSSING right left 1:10\nCOSTUME coat 0:07 0:03").book.show()
+  expect tonight.crossings[("left", "right")] == 70 and tonight.crossings[("right", "left")] == 70
+  expect tonight.costumes["coat"] == Costume { to_put_on: 7, to_take_off: 3 }
+}
+
+test "nobody knows a newcomer's track for having known the last of that name" {
+  var state = company_with("""
+    KNOWS sam TRACK bea
+    DROP PERFORMER bea
+    PERFORMER bea
+    PROP tray ball 0:00-0:10 essential bea coat left left
+    """)
+  expect send(edit state, "WHO tray") == "  bea\nOK"
 }

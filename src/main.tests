@@ -40,6 +40,43 @@ test "a stranger is disconnected, and their later lines aren't run" {
   })
 }
 
+test "the server won't start if a performer has a captain's token, or a name that can't be one" {
+  with_server(() => {
+    send_sigterm()
+    since = checkpoint()
+    start(["CAST_TOKENS={each("sam:{captain_token}", "Sam:{sam_token}")}"])
+    expect since.exit_codes() == [2]
+  })
+}
+
+test "a line may have 4,096 bytes, and a longer one closes the connection without being run" {
+  with_server(() => {
+    open_console("desk")
+    expect send("desk", "PERFORMER ann".pad_end(4_096)) == "OK"
+    response = write_bytes("desk", "{"PERFORMER bea".pad_end(4_097)}\nPERFORMER cal\n", 10s)
+    expect response.bytes() == "ERR usage that line is too long\n" and response.is_closed()
+    open_console("wings")
+    expect send("wings", "CAST") == "  ann (spare)\nOK"
+  })
+}
+
+fn is_closed(connection: Str) -> Bool { write_bytes(connection, "", 1s).is_closed() }
+
+test "silence closes a stranger's connection after a minute, and a console after a day" {
+  with_server(() => {
+    open_console("desk")
+    expect not is_closed("stranger")
+    scenarios.wait(55s)
+    expect not is_closed("stranger")
+    scenarios.wait(5s)
+    expect is_closed("stranger")
+    scenarios.wait(23h)
+    expect not is_closed("desk")
+    scenarios.wait(1h)
+    expect is_closed("desk")
+  })
+}
+
 test "a file of commands can have comments, blank lines and mistakes" {
   with_server(() => {
     open_console("desk")
@@ -189,6 +226,19 @@ test "an absence that races with publishing either stops it or puts it on hold" 
     } else {
       expect response.starts_with("ERR stale") and sheet == no_sheet
     }
+  })
+}
+
+test "whatever fails, an absence is never saved without the hold that it causes" {
+  with_server(() => {
+    prepare_night()
+    expect send("desk", "PUBLISH 1").starts_with("OK")
+    response = simulate(() => send("desk", "OUT sam"))
+    open_console("wings")
+    is_out = send("wings", "STATUS").contains("out: ann, sam")
+    expect is_out or not response.starts_with("OK")
+    sheet = send("phone", "LOGIN {sam_token}")
+    expect sheet.ends_with(first_sheet) and sheet.starts_with("  HOLD") == is_out
   })
 }
 

@@ -182,6 +182,14 @@ test "the captain can see what's in the way of each possible cover" {
   expect send(edit state, "WHO swan").starts_with("  cal lifting ann: ann is out\n")
 }
 
+test "a cover who would need an untimed crossing isn't used, and WHO says why" {
+  var state = ball()
+  send_all(edit state, "LINE call ball 9:00-9:10 essential cal coat balcony balcony\nPROPOSE")
+  expect send(edit state, "WHO call")
+    .starts_with("  cal: can't cross left to balcony (never timed) after swan\n")
+  expect send(edit state, "PUBLISH 1") == "ERR essential nobody covers call"
+}
+
 test "a usual track that no longer fits is split too, with nobody out" {
   var state = ball()
   send_all(edit state, "RETIME toast 4:50-5:10\nPROPOSE")
