@@ -42,15 +42,11 @@ pub fn Book.show(self) -> Show {
   claim every name: Name { result.costumes.get(name) == @costumes.row(name) }
   claim every ends: (Name, Name) { result.crossings.get(ends) == @crossings.row(ends)?.takes }
 
-  spec filed = @duties.entries().map(entry => entry.1)
-  prove @duties.entries().all_distinct(entry => entry.0)
   prove if @is_valid() {
     every entry in @duties.entries() { entry.1.name == entry.0 }
   }
 
-  prove if @is_valid() { filed.all_distinct(duty => duty.name) }
   duties = @duties.all().values().sorted_by(duty => duty.span.start)
-  proof permutation_distinct(duties, filed, duty => duty.name)
   Show {
     performers: @performers.all().to_map(),
     costumes: @costumes.all().to_map(),
