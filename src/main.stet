@@ -12,7 +12,10 @@ import ./sign_in
 import ./state { database }
 import ./talk
 
-// There's no other way to change what's saved.
+// What's saved changes only in response to a line from a connection.
+claim never uses talk.respond except [talk.handle_connection]
+claim never uses talk.save except [talk.respond]
+
 claim never uses saved_state.Store except [
   talk.save,
   saved_state.Database.state,
