@@ -5,6 +5,7 @@
 - May a performer who is in lose a duty of their own? Taken as yes, when that frees them to cover another.
 - Do covers share the absent performer's costume? Taken as no: whoever knows a duty has a costume for it, so no time is allowed for handing one over.
 - What if nobody has timed a crossing? Taken as impossible, even if there's a way through a third place.
+- Should `UNDO` of a cut that's already published put the sheets on hold? Taken as no: it only makes a new proposal, and the cast keep to the cut until that's published.
 
 ## Rules that must always hold
 1. Nobody is given two places at once.
@@ -14,6 +15,8 @@
 5. Nothing is published until every essential duty is covered, and the captain has approved every cut.
 6. Everyone whose show changes gets a sheet with all of their changes.
 7. Only a captain changes anything, and what the console has confirmed is never lost.
+8. Sheets that aren't on hold stand for a plan that's safe for today's book and absences.
+9. A performer is sent only their own sheet.
 
 ## Other rules
 - A turnaround takes the old costume's time off, plus the new one's time on, plus the crossing. Exactly that much time is enough, and nothing is needed before a performer's first duty.
@@ -25,6 +28,7 @@
 - `OUT` withdraws what was given to that performer. `IN` withdraws each `GIVE` and `CUT` of their own duties.
 - After publishing, any edit to the book or change to the absences puts HOLD on every sheet, until the captain publishes again. A new proposal alone doesn't.
 - Someone who is unaffected or out is told so in place of a sheet.
+- A dropped performer's sheet goes with them. Their token goes by name, so replace it before giving the name to a newcomer.
 - Only the current night is kept. `NIGHT` with its own name is refused, and until the first `NIGHT` it's called first-night.
 - Sending `SCENE`, `COSTUME` or `CROSSING` again replaces it. A second performer, place or duty of the same name is refused.
 - A connection is closed after a failed sign-in, a line of over 4,096 bytes, or silence for a day (a minute, before sign-in). A note or a title is at most 500 bytes.

@@ -80,19 +80,35 @@ Times are `m:ss`, and a duty's are counted from the curtain's rise. A name is up
 
 ## What's proved
 
-The planner itself isn't proved. Its answer is **checked on every proposal, and again on publishing**. It's proved that the check passes only plans in which:
+**Safe plans** (src/safety.stet). The planner itself isn't proved. Its answer is **checked at run time, on every proposal and again on publishing**, and an unsafe one stops the command with nothing saved. It's proved that the check sees every duty in the book, and passes a plan if and only if:
 - nobody has two duties that overlap
 - between each of a performer's duties and their next, there's time to change costume and to cross
-- each lift has a pair who are cleared for it, that way round
-- every other duty that's cast goes to someone who knows it, and nobody who's out is given anything.
+- each lift that's cast has a pair who are cleared for it, that way round
+- every other duty that's cast goes to someone who knows it
+- everyone who's cast is in the company, and isn't out.
 
-It's also proved that:
-- publishing writes sheets only from such a plan, in which every essential duty is covered, and every other is covered or marked as cut
-- a connection saves nothing unless sign-in has identified it as a captain's.
+**Publishing** (src/commands.stet, src/night.stet).
+- `PUBLISH` is accepted if and only if it names the latest proposal, that's up to date, every essential duty is covered, and every other is covered or marked as cut. A number never stands for two plans.
+- Only `CUT` of that duty makes the mark, which doesn't outlast the night or the duty.
+- `PROPOSE` is never refused, and nor is `CUT` of an optional duty while the proposal is up to date.
+- A performer is out from their `OUT` until their `IN`, the next night or their being dropped. A pair is cleared only by a `CLEAR` of them for that lift, and isn't after `UNCLEAR`.
+
+**Sheets** (src/sheets.stet, src/state.stet).
+- Publishing saves the sheets of the plan that was checked. Everyone in the company who's in gets a line for each duty that they gain or lose, each new partner, and each change or crossing that's new tonight, and no other lines. Nobody else has a sheet.
+- After every command, sheets that aren't on hold are still those of a plan that's safe for today's book and absences, and covers every essential duty.
+- Any change to the book or the absences withdraws the proposal and leaves no sheet in force, and only `PUBLISH` puts one in force again.
+
+**Connections** (src/talk.stet, src/sign_in.stet, src/main.stet).
+- Nothing is saved except by a command, on a connection that signed in with a token from the captains' list. A command isn't answered with `OK` unless the store has said that it's saved.
+- A performer is sent only their own sheet, or a refusal. Neither depends on anyone else's sheet or absence, on the proposal, or on the book beyond its listing them. Their own sheet does name the people that they cover, partner or hand a duty to. This says nothing of timing, or of the two fixed lines that can close a connection.
+
+The proofs take the libraries' word for storing rows and matching tokens. "Accepted" and "never refused" are about the console's own rules: a command can still fail with the disk, or by a panic, as it would if the planner had a bug. What holds after every command is proved from an empty store, and isn't tested of data that's loaded at startup.
 
 ## What's only tested
 
-- **That the planner finds cover when there is some.** On small shows it's compared with every possible plan. On large ones its effort is limited, and where it gave up, `REVIEW` says "not every reshuffle was tried", so try `WHO` and `GIVE`. It doesn't promise the fewest cuts overall.
-- **That the sheets say what the plan does.** Tests rebuild the evening from their words.
-- Parsing, checking tokens, keeping the book and the captain's decisions, and sending sheets or putting them on hold.
+- **That the planner finds cover when there is some, and obeys each `GIVE` and `CUT`.** On small shows it's compared with every possible plan. On large ones its effort is limited, and where it gave up, `REVIEW` says "not every reshuffle was tried", so try `WHO` and `GIVE`. It doesn't promise the fewest cuts overall.
+- **The wording and order of a sheet's lines, and printing them.** On random evenings, tests compare each sheet with a plain version, and rebuild the show from the sheets' words.
+- That a performer is sent their sheet on signing in, and again when it changes.
+- Reading the tokens, when `GIVE` and `UNDO` are accepted, and the captain's reviews.
+- Parsing, except that only `CUT duty` is read as a cut, and the book's other edits and its limits.
 - That several consoles can act at once, and that a confirmed change survives a crash or a power failure.

@@ -11,6 +11,8 @@ import ./views
 // `state` is a draft, which is discarded if the command is refused.
 pub fn run(edit state: State, command: Command) -> Reply {
   spec was = old state
+
+  // A current proposal, and sheets that aren't on hold, are safe for today's book and absences.
   claim if succeeds and was.is_valid() { state.is_valid() }
 
   // Only PUBLISH lifts a hold, or alters a sheet that the cast are following.
@@ -60,7 +62,10 @@ pub fn run(edit state: State, command: Command) -> Reply {
   // PUBLISH is accepted just when it names a proposal that's up to date and settled.
   claim if command is :publish(number) { succeeds == was.night.is_ready(was.book.show(), number) }
 
+  // Nor does the safety check ever stop it.
   claim before safety.reject { not (command is :publish(_) and was.is_valid()) }
+
+  // PROPOSE is never refused.
   claim if command is :propose { succeeds and state.night.is_proposal_current }
 
   match command {
