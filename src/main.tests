@@ -229,11 +229,29 @@ test "an absence that races with publishing either stops it or puts it on hold" 
   })
 }
 
+test "a change whose console was lost is shown only once it's saved, and is then sent out" {
+  with_server(() => {
+    prepare_night()
+    set_disk_fault(:slow(2s))
+    expect write_bytes("desk", "PUBLISH 1\n", 500ms).bytes().is_empty()
+    scenarios.close("desk")
+    expect send("phone", "LOGIN {sam_token}") == no_sheet
+    expect send("phone", "") == first_sheet
+  })
+}
+
+// A change that wasn't confirmed may still be on its way to the disk, so this waits for it.
+fn send_with_faults(line: Str) -> Text {
+  response = simulate(() => send("desk", line))
+  if not response.starts_with("OK") { scenarios.wait(10s) }
+  response
+}
+
 test "whatever fails, an absence is never saved without the hold that it causes" {
   with_server(() => {
     prepare_night()
     expect send("desk", "PUBLISH 1").starts_with("OK")
-    response = simulate(() => send("desk", "OUT sam"))
+    response = send_with_faults("OUT sam")
     open_console("wings")
     is_out = send("wings", "STATUS").contains("out: ann, sam")
     expect is_out or not response.starts_with("OK")
@@ -245,7 +263,7 @@ test "whatever fails, an absence is never saved without the hold that it causes"
 test "whatever fails, publishing happens whole or not at all, and once confirmed is kept" {
   with_server(() => {
     prepare_night()
-    response = simulate(() => send("desk", "PUBLISH 1"))
+    response = send_with_faults("PUBLISH 1")
     sheet = send("phone", "LOGIN {sam_token}")
     expect sheet == first_sheet or (sheet == no_sheet and not response.starts_with("OK"))
   })
