@@ -77,6 +77,26 @@ test "silence closes a stranger's connection after a minute, and a console after
   })
 }
 
+test "nothing that a stranger sends keeps their connection open past two minutes" {
+  with_server(() => {
+    drip = each("\n", "# a comment\r\n", " ", "L", "\n#")
+    pause = each(10s, 50s)
+    opened = checkpoint().at
+    while not write_bytes("stranger", drip, pause).is_closed() {
+      expect checkpoint().at - opened < 120_000
+    }
+  })
+}
+
+test "comments and blank lines may come before LOGIN, however they're split" {
+  with_server(() => {
+    script = "# Friday\r\n\nLOGIN {captain_token}\r\n"
+    at = each(0..script.size)
+    expect write_bytes("desk", script[..at], 10s).bytes().is_empty()
+    expect write_bytes("desk", script[at..], 10s).bytes() == "OK captain kim\n"
+  })
+}
+
 test "a file of commands can have comments, blank lines and mistakes" {
   with_server(() => {
     open_console("desk")

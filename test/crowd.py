@@ -44,7 +44,16 @@ with subprocess.Popen(
 ) as server:
     try:
         server.stdout.readline()
-        check_crowd(b"\n")
+        with connect(f"LOGIN {TOKEN}\n".encode()) as console:
+            replies = console.makefile()
+            assert replies.readline() == "OK captain kim\n"
+            for comments in [b"", b"\n", b" \r\n# a comment\n", b"#\n" * 10_000]:
+                for rest in [b"", f"LOGIN {TOKEN}".encode(), b"LOGIN guess\n"]:
+                    check_crowd(comments + rest)
+
+            # Nobody who has signed in loses their place to make room.
+            console.sendall(b"CAST\n")
+            assert replies.readline() == "OK\n"
     finally:
         server.terminate()
 assert server.returncode == 0
