@@ -31,4 +31,5 @@
 - A dropped performer's sheet goes with them. Their token goes by name, so replace it before giving the name to a newcomer.
 - Only the current night is kept. `NIGHT` with its own name is refused, and until the first `NIGHT` it's called first-night.
 - Sending `SCENE`, `COSTUME` or `CROSSING` again replaces it. A second performer, place or duty of the same name is refused.
-- A connection is closed after a failed sign-in, a line of over 4,096 bytes, or silence for a day (a minute, before sign-in). A note or a title is at most 500 bytes.
+- A connection is closed after a failed sign-in, a line of over 4,096 bytes, or silence for a day. A note or a title is at most 500 bytes.
+- `LOGIN`, with any comments before it, has to fit in 4,096 bytes, begin within a minute and arrive within another. Until then, a full server may give the connection's place to a newcomer.

@@ -97,6 +97,14 @@ test "comments and blank lines may come before LOGIN, however they're split" {
   })
 }
 
+test "LOGIN has to end within a connection's first 4,096 bytes" {
+  with_server(() => {
+    login = "\nLOGIN {captain_token}"
+    expect send("desk", login.pad_start(4_095, '#')) == "OK captain kim"
+    expect send("wings", login.pad_start(4_096, '#')) == "ERR usage that line is too long"
+  })
+}
+
 test "a file of commands can have comments, blank lines and mistakes" {
   with_server(() => {
     open_console("desk")
@@ -128,9 +136,10 @@ test "a change that can't be saved is reported, and isn't seen" {
   })
 }
 
-test "a shutdown doesn't wait for an idle console" {
+test "a shutdown doesn't wait for an idle console, or a silent stranger" {
   with_server(() => {
     open_console("desk")
+    expect not is_closed("stranger")
     since = checkpoint()
     send_sigterm()
     expect since.exit_codes() == [0]

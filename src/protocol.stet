@@ -65,6 +65,12 @@ pub const usages: List<Text> = [
 // Blank lines and comments get no reply, so a show can be kept in a file and sent as it is.
 pub fn is_comment(line: [u8]) -> Bool { line.trim().is_empty() or line.trim().starts_with("#") }
 
+// Whether the input has a whole line that isn't a comment.
+pub fn has_request(input: [u8]) -> Bool {
+  (whole_lines, some(_)) = input.cut_last('\n') else return false
+  whole_lines.split('\n').any(line => not is_comment(line))
+}
+
 pub fn is_quit(line: [u8]) -> Bool { line.trim().equals_no_case_ascii("QUIT") }
 
 pub fn asks_for_own_sheet(line: [u8]) -> Bool { line.trim().equals_no_case_ascii("SHEET") }

@@ -38,10 +38,12 @@ pub fn handle_connection(edit connection: listener.Connection, tokens: sign_in.T
   claim never uses network.io except [
     sign_in.identify,
     listener.Connection.send,
+    listener.Connection.fill_buffer,
     listener.Connection.read_line,
     listener.Connection.read_line_or,
   ]
 
+  wait_for_first_request(edit connection)
   first_line = next_line(edit connection) else return
 
   // A stranger may be speaking another protocol, so their later lines mustn't be read as commands.
@@ -53,6 +55,16 @@ pub fn handle_connection(edit connection: listener.Connection, tokens: sign_in.T
   match caller {
     :captain(name) => serve_captain(edit connection, name)
     :performer(name) => serve_performer(edit connection, name)
+  }
+}
+
+// This leaves any comments unread. Reading one would restart a stranger's time to sign in, and
+// stop a full listener from giving their place to someone else.
+fn wait_for_first_request(edit connection: listener.Connection) {
+  connection.mark_idle()
+  while not protocol.has_request(connection.buffered().first_items(max_line_size)) {
+    if connection.buffered_size() >= max_line_size { fail listener.EndReason.too_long }
+    connection.fill_buffer()
   }
 }
 
