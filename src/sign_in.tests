@@ -1,5 +1,6 @@
 // The library doesn't limit wrong tokens from this machine, so these clients have a public address.
 import fake_net
+import random
 import system { FakeEnv }
 
 with fake_net.Network = fake_net.new_fake_network(fake_net.no_faults),
@@ -29,4 +30,32 @@ test "a whole company can sign in from the theater's one address, and then their
   tokens = short_tokens()
   for _ in 0..100 { expect log_in("for-sam", tokens) == "performer sam" }
   expect log_in("for-kim", tokens) == "captain kim"
+}
+
+test "an address is locked out by its 30th wrong token, whoever else signs in from it" (seed: u32) {
+  tokens = short_tokens()
+  var rng = random.new(seed), wrong = 0
+  while wrong < 30 {
+    match rng.below(3) {
+      0 => expect log_in("for-kim", tokens) == "captain kim"
+      1 => expect log_in("for-sam", tokens) == "performer sam"
+      else => {
+        expect log_in("guess", tokens) == "that token is wrong"
+        wrong += 1
+      }
+    }
+  }
+
+  for token in ["for-kim", "for-sam", "guess"] {
+    expect log_in(token, tokens) == "there have been too many wrong tokens, so try later"
+  }
+}
+
+test "other people's guesses don't lock out a token of 16 bytes" {
+  Env.vars["CAPTAIN_TOKENS"] = "kim:0123456789ab-kim"
+  Env.vars["CAST_TOKENS"] = "sam:0123456789ab-sam"
+  tokens = read_tokens()
+  for _ in 0..100 { _ = log_in("guess", tokens) }
+  expect log_in("0123456789ab-kim", tokens) == "captain kim"
+  expect log_in("0123456789ab-sam", tokens) == "performer sam"
 }
