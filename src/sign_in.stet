@@ -1,6 +1,7 @@
 // Decides who a connection belongs to, from its first line.
 import net
 import settings
+import server/auth
 import server/auth_throttle
 import server/config
 import ./protocol
@@ -39,9 +40,13 @@ pub fn identify(socket: net.Conn, line: [u8], tokens: Tokens) -> Caller {
   }
 
   token = protocol.parse_login(line) else fail Refusal(:denied, "begin with LOGIN token")
-  if owner(socket, token, tokens.captains) is some(name) { return :captain(name) }
-  name = owner(socket, token, tokens.cast) else fail Refusal(:denied, "that token is wrong")
-  :performer(Name(name))
+
+  // A miss in `owner` counts against the client's address, so this picks the one list to ask.
+  if auth.verify_token_text(token, tokens.captains) is not none {
+    :captain(owner(socket, token, tokens.captains))
+  } else {
+    :performer(Name(owner(socket, token, tokens.cast)))
+  }
 }
 
 // The library found the line's token in this list, under this name.
@@ -51,10 +56,10 @@ spec fn has_shown_token(line: [u8], list: config.Tokens, name: Str) -> Bool {
   }
 }
 
-fn owner(socket: net.Conn, token: Str, tokens: config.Tokens) -> Text? {
+fn owner(socket: net.Conn, token: Str, tokens: config.Tokens) -> Text {
   match auth_throttle.verify_token_text(socket, token, tokens) {
     :valid(name) => name
-    :invalid => none
+    :invalid => fail Refusal(:denied, "that token is wrong")
     :try_later => fail Refusal(:denied, "there have been too many wrong tokens, so try later")
   }
 }
