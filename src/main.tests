@@ -125,6 +125,15 @@ test "a confirmed change survives a power failure" {
   })
 }
 
+test "a saved change is confirmed without waiting for the lines that were sent with it" {
+  with_server(() => {
+    open_console("desk")
+    set_disk_fault(:slow(1s))
+    response = write_bytes("desk", "PERFORMER ann\nPERFORMER bea\nPERFORMER cal\n", 1500ms)
+    expect response.bytes() == "OK\n"
+  })
+}
+
 test "a change that can't be saved is reported, and isn't seen" {
   with_server(() => {
     open_console("desk")
