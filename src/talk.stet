@@ -28,6 +28,11 @@ pub fn handle_connection(edit connection: listener.Connection, tokens: sign_in.T
   // Nothing is changed for a connection that hasn't signed in as a captain.
   claim before saved_state.Database.change { sign_in.identify returned :captain(_) }
 
+  // No reply is held back while a later command waits for the disk.
+  claim before saved_state.Database.change {
+    after listener.Connection.send returned _ { listener.Connection.flush returned _ }
+  }
+
   // A stranger is told only why they were refused, and a performer is sent only their own sheet.
   claim before listener.Connection.send(_, bytes) {
     sign_in.identify returned :captain(_)
