@@ -43,6 +43,7 @@ pub fn handle_connection(edit connection: listener.Connection, tokens: sign_in.T
   claim never uses network.io except [
     sign_in.identify,
     listener.Connection.send,
+    listener.Connection.flush,
     listener.Connection.fill_buffer,
     listener.Connection.read_line,
     listener.Connection.read_line_or,
@@ -80,7 +81,10 @@ spec fn is_for_performer(bytes: [u8], name: Name) -> Bool {
 
 fn serve_captain(edit connection: listener.Connection, name: Str) {
   connection.send("OK captain {name}\n")
-  while next_line(edit connection) is some(line) { connection.send(respond(line)) }
+  while next_line(edit connection) is some(line) {
+    connection.flush()
+    connection.send(respond(line))
+  }
 }
 
 // Sends a performer their sheet, and again whenever it changes or they ask.
