@@ -201,6 +201,16 @@ test "a performer is sent each new sheet without asking, even one that takes a c
   })
 }
 
+test "a performer is still sent a new sheet after any line of theirs, or part of one" {
+  with_server(() => {
+    prepare_night()
+    expect send("phone", "LOGIN {sam_token}") == no_sheet
+    _ = write_bytes("phone", each("\n", "# a comment\n", "REVIEW\n", "SHEET\n", "SHE"), 1s)
+    _ = send("desk", "PUBLISH 1")
+    expect write_bytes("phone", "", 1s).bytes() == "{first_sheet}\n"
+  })
+}
+
 test "a performer can't change anything, or read another's sheet" {
   with_server(() => {
     prepare_night()

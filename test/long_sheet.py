@@ -3,16 +3,23 @@
 import os
 import socket
 import subprocess
+import threading
+import time
 
 DUTIES, CAPTAIN, SAM = 2000, "0123456789abcdef-kim", "0123456789abcdef-sam"
 PORT = int(os.environ["PORT"])
 
 
-def session(token, lines):
-    """Returns the replies, and fails if the server is silent for 15 seconds."""
-    with socket.create_connection(("127.0.0.1", PORT), timeout=15) as connection:
-        connection.sendall("\n".join([f"LOGIN {token}", *lines, "QUIT\n"]).encode())
-        return connection.makefile().read().splitlines()
+def session(token, lines, seconds=15):
+    """Returns the replies, which all have to come in that time."""
+    script = "\n".join([f"LOGIN {token}", *lines, "QUIT\n"]).encode()
+    deadline, replies = time.monotonic() + seconds, []
+    with socket.create_connection(("127.0.0.1", PORT), timeout=seconds) as connection:
+        threading.Thread(target=connection.sendall, args=[script], daemon=True).start()
+        for reply in connection.makefile():
+            assert time.monotonic() < deadline, "the server is still busy"
+            replies.append(reply.rstrip())
+    return replies
 
 
 def evening():
@@ -32,10 +39,14 @@ with subprocess.Popen(
 ) as server:
     try:
         server.stdout.readline()
-        assert session(CAPTAIN, evening())[-1] == "OK published: 1, with sheets for sam"
+        assert session(CAPTAIN, evening(), seconds=120)[-1] == "OK published: 1, with sheets for sam"
         sheet = session(SAM, [])
         assert len(sheet) == DUTIES + 1 and sheet[-1] == "OK sam, first-night: plan 1"
-        assert session(SAM, [""] * 100_000) == sheet
+
+        # Only SHEET may cost as much as the sheet, since it's answered with one.
+        denied = ["ERR denied a performer can only send SHEET or QUIT"]
+        for line, reply in [("SHEET ann", denied), ("?", denied), ("# a comment", []), ("", [])]:
+            assert session(SAM, [line] * 100_000 + ["SHEET"]) == sheet + reply * 100_000 + sheet
     finally:
         server.terminate()
 assert server.returncode == 0
