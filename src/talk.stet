@@ -100,13 +100,17 @@ fn serve_performer(edit connection: listener.Connection, name: Name) {
       fail listener.EndReason.aborted
     }
 
-    connection.mark_idle()
-    line = connection.read_line_or(max_line_size, news.key, () => news.is_due()) else continue
-    if protocol.is_quit(line) { return }
-    if protocol.asks_for_own_sheet(line) {
-      last_sent = none
-    } else if not protocol.is_comment(line) {
-      connection.send(not_for_performers)
+    // A sheet can be long, so other lines are answered without rendering it again.
+    while not news.is_due() {
+      connection.mark_idle()
+      line = connection.read_line_or(max_line_size, news.key, () => news.is_due()) else break
+      if protocol.is_quit(line) { return }
+      if protocol.asks_for_own_sheet(line) {
+        last_sent = none
+        break
+      }
+
+      if not protocol.is_comment(line) { connection.send(not_for_performers) }
     }
   }
 }
