@@ -97,22 +97,25 @@ pub type Edit =
   | clear(lift: Name, base: Name, flyer: Name)
   | unclear(lift: Name, base: Name, flyer: Name)
 
-pub fn Book.apply(edit self, change: Edit) {
-  claim if succeeds and (old self).is_valid() { @is_valid() }
-
-  // A pair is cleared only by an edit that names them and that lift, and only until it's withdrawn.
-  claim every name: Name {
+// A pair is cleared only by an edit that names them and that lift, and only until it's withdrawn.
+pub spec fn Book.clears_only_as_told(self, before: Book, change: Edit) -> Bool {
+  every name: Name {
     every pair: (Name, Name) {
-      if succeeds and (old self).is_valid() and @is_cleared(name, pair) {
+      if @is_cleared(name, pair) {
         match change {
           :clear(lift, base, flyer) if lift == name and (base, flyer) == pair => true
           :unclear(lift, base, flyer) if lift == name and (base, flyer) == pair => false
           :add_duty(duty) if duty.name == name => duty.cleared.has(pair)
-          else => (old self).is_cleared(name, pair)
+          else => before.is_cleared(name, pair)
         }
       }
     }
   }
+}
+
+pub fn Book.apply(edit self, change: Edit) {
+  claim if succeeds and (old self).is_valid() { @is_valid() }
+  claim if succeeds and (old self).is_valid() { @clears_only_as_told(old self, change) }
 
   match change {
     :add_performer(name) => add(edit @performers, "performer", name, Performer {})

@@ -1,5 +1,5 @@
 // Carries out a captain's requests. Nothing here waits.
-import ./night { Night }
+import ./night { Edition, Night }
 import ./protocol { Command, Query }
 import ./reply { Refusal, Reply }
 import ./review
@@ -50,6 +50,14 @@ pub fn run(edit state: State, command: Command) -> Reply {
     }
   }
 
+  // Only an edit changes the book, and it clears or unclears a pair just as it says.
+  claim if succeeds and was.book.is_valid() {
+    match command {
+      :edit_book(change) => state.book.clears_only_as_told(was.book, change)
+      else => identical(state.book, was.book)
+    }
+  }
+
   // A number never stands for two plans, so PUBLISH names the one that was reviewed.
   claim if succeeds {
     state.night.proposal_number > was.night.proposal_number
@@ -64,6 +72,12 @@ pub fn run(edit state: State, command: Command) -> Reply {
 
   // Nor does the safety check ever stop it.
   claim before safety.reject { not (command is :publish(_) and was.is_valid()) }
+
+  // It puts the sheets of that very proposal in force.
+  claim if succeeds and command is :publish(number) and was.book.is_valid() {
+    state.night.edition == Edition { number, is_on_hold: false }
+      and state.night.has_sheets_of(was.book.show(), was.night.split.plan)
+  }
 
   // PROPOSE is never refused.
   claim if command is :propose { succeeds and state.night.is_proposal_current }

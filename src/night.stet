@@ -187,7 +187,7 @@ pub fn Night.publish(edit self, show: Show, number: Int) {
 
   // The sheets that are saved are that plan's.
   claim if succeeds and show.has_distinct_duties() {
-    are_sheets_of(@sheets.contents(), show, @absent, @split.plan) and @is_valid(show)
+    @has_sheets_of(show, @split.plan) and @is_valid(show)
   }
 
   claim identical(self, Night { ..old self, edition: @edition, sheets: @sheets })
@@ -202,6 +202,10 @@ pub fn Night.publish(edit self, show: Show, number: Int) {
   for performer, sheet in written { @sheets.put(performer, sheet) }
 
   @edition = Edition { number }
+}
+
+pub spec fn Night.has_sheets_of(self, show: Show, plan: Plan) -> Bool {
+  are_sheets_of(@sheets.contents(), show, @absent, plan)
 }
 
 // Everyone who's in is told of all their changes, and nobody else has a sheet.

@@ -80,6 +80,11 @@ spec fn is_for_performer(bytes: [u8], name: Name) -> Bool {
 }
 
 fn serve_captain(edit connection: listener.Connection, name: Str) {
+  // After the greeting, a captain is sent only the answer to the line that was last carried out.
+  claim before listener.Connection.send(_, bytes) {
+    not listener.Connection.send called or (last respond returned reply and bytes == reply.bytes)
+  }
+
   connection.send("OK captain {name}\n")
   while next_line(edit connection) is some(line) {
     connection.flush()
