@@ -24,6 +24,7 @@
 - The book accepts a usual track that's impossible, as one may be at a new venue. The proposal then splits it.
 - A proposal starts from the one before and keeps its covers where it can, but gives duties back to their usual performers when that's possible. Of those who are free, a spare is asked first.
 - A `GIVE` outranks essential duties, which outrank optional ones. So it can leave an essential duty uncovered, which stops publishing. It's refused if it can't be fitted in with an earlier `GIVE`.
+- A `GIVE` that stops working, after an edit to the book or a `CUT`, leaves its duty open until the captain withdraws or replaces it, even if someone else could cover.
 - An optional duty can be cut even if someone could do it.
 - `OUT` withdraws what was given to that performer. `IN` withdraws each `GIVE` and `CUT` of their own duties.
 - After publishing, any edit to the book or change to the absences puts HOLD on every sheet, until the captain publishes again. A new proposal alone doesn't.

@@ -103,6 +103,24 @@ test "a lift that was given is taken back when its pair is no longer cleared" {
   expect send(edit state, "PROPOSE").ends_with("ready")
 }
 
+test "a cut that leaves no way between two given duties is accepted, and says what it costs" {
+  var state = company_with("""
+    LINE hello ball 0:00-0:10 essential ann coat left left
+    ENTRANCE dash ball 0:10-0:15 optional ann coat left right
+    LINE goodbye ball 0:20-0:30 essential ann coat right right
+    KNOWS sam DUTY goodbye
+    PROPOSE
+    GIVE hello ann
+    GIVE goodbye ann
+    """)
+  expect send(edit state, "CUT dash") == """
+      cut       0:10-0:15 entrance dash: ann
+      UNCOVERED 0:20-0:30 line goodbye: ann (given to ann, which no longer works)
+    OK proposal 4: 1 UNCOVERED
+    """
+  expect send(edit state, "UNDO goodbye").ends_with("ann -> sam\nOK proposal 5: ready")
+}
+
 test "nothing is published with an essential duty uncovered, or a cut unapproved" {
   var state = ball()
   send_all(edit state, "OUT ann bea sam\nPROPOSE")

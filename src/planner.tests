@@ -1,5 +1,5 @@
 import random
-import ./helpers { company, company_with, random_duties }
+import ./helpers { company, company_with, pick, random_duties, send, send_all }
 import ./safety
 
 // Returns the proposal as "duty=performer lift=base+flyer".
@@ -86,6 +86,14 @@ fn with_cast(take plan: Plan, duty: Duty, cast: List<Name>) -> Plan {
   plan
 }
 
+fn expect_no_better_plan(tonight: Show, plan: Plan, rivals: [Plan]) {
+  covered = tonight.duties.filter(duty => plan.casts.has(duty.name))
+  for open in tonight.duties.filter(duty => not plan.casts.has(duty.name)) {
+    wanted = covered.filter(duty => duty.need is :essential or open.need is :optional) + [open]
+    expect not rivals.any(rival => wanted.all(duty => rival.casts.has(duty.name)))
+  }
+}
+
 test "a duty is left open only if covering it would cost one that matters as much" (seed: u32) {
   var rng = random.new(seed), earlier = Plan {}
   tonight = company_with(random_duties(edit rng, 5)).book.show()
@@ -93,15 +101,55 @@ test "a duty is left open only if covering it would cost one that matters as muc
     absent = Set.of(company.filter(_ => rng.below(4) == 0))
     Split { plan, gave_up_on } = propose(tonight, absent, earlier, Map())
     expect safety.passes(tonight, absent, plan) and gave_up_on.is_empty()
+    expect_no_better_plan(tonight, plan, all_safe_plans(tonight, absent))
+    earlier = plan
+  }
+}
 
-    covered = tonight.duties.filter(duty => plan.casts.has(duty.name))
-    rivals = all_safe_plans(tonight, absent)
-    for open in tonight.duties.filter(duty => not plan.casts.has(duty.name)) {
-      wanted = covered.filter(duty => duty.need is :essential or open.need is :optional) + [open]
-      expect not rivals.any(rival => wanted.all(duty => rival.casts.has(duty.name)))
+fn keeps_to(plan: Plan, rulings: Map<Name, Ruling>) -> Bool {
+  rulings.all((duty, ruling) => match ruling {
+    :give(cast) => plan.casts.get(duty) == cast
+    :cut => not plan.casts.has(duty)
+  })
+}
+
+test "GIVE is accepted just when a safe plan allows it, and rulings cost no more than they must" (
+  seed: u32,
+) {
+  check_random_rulings(seed)
+}
+
+test "so it is on the rare evening when a CUT breaks a GIVE" { check_random_rulings(427341055) }
+
+fn check_random_rulings(seed: u32) {
+  var rng = random.new(seed)
+  var state = company_with(random_duties(edit rng, 5))
+  send_all(edit state, "OUT {pick(edit rng, "ann bea cal sam")}\nPROPOSE")
+  tonight = state.book.show()
+  safe_plans = all_safe_plans(tonight, state.night.absent)
+  for _ in 0..8 {
+    duty = tonight.duties[rng.below(tonight.duties.size)]
+    if rng.below(3) == 0 {
+      _ = send(edit state, "{pick(edit rng, "CUT UNDO")} {duty.name}")
+    } else {
+      var names = copy company, asked = copy state.night.rulings
+      rng.shuffle(edit names)
+      names.truncate(duty.parts.size)
+      asked[duty.name] = :give(names)
+      response = send(edit state, "GIVE {duty.name} {names.join(" ")}")
+      expect response.starts_with("ERR") != safe_plans.any(plan => keeps_to(plan, asked))
     }
 
-    earlier = plan
+    // A CUT can take away the only way from one given duty to another.
+    if not safe_plans.any(plan => keeps_to(plan, state.night.rulings)) {
+      expect state.night.rulings[duty.name] is :cut
+      expect send(edit state, "REVIEW ball").contains("which no longer works")
+      send_all(edit state, "UNDO {duty.name}")
+    }
+
+    rivals = safe_plans.filter(plan => keeps_to(plan, state.night.rulings))
+    expect keeps_to(state.night.split.plan, state.night.rulings)
+    expect_no_better_plan(tonight, state.night.split.plan, rivals)
   }
 }
 
