@@ -6,6 +6,8 @@
 - Do covers share the absent performer's costume? Taken as no: whoever knows a duty has a costume for it, so no time is allowed for handing one over.
 - What if nobody has timed a crossing? Taken as impossible, even if there's a way through a third place.
 - Should `UNDO` of a cut that's already published put the sheets on hold? Taken as no: it only makes a new proposal, and the cast keep to the cut until that's published.
+- Should dropping a performer end their token? Taken as no: tokens are settings and go by name, so until it's replaced and the server restarted, theirs reads the sheet of a newcomer with that name, even on a connection that was already open. The alternatives are to refuse a name that has been dropped, or to issue tokens from the console.
+- Should one token be limited to a few connections? Taken as no, so someone who has signed in could take every place on the server and keep a captain out. A limit would have to close their oldest connection, or refuse their newest.
 
 ## Rules that must always hold
 1. Nobody is given two places at once.
@@ -29,7 +31,7 @@
 - `OUT` withdraws what was given to that performer. `IN` withdraws each `GIVE` and `CUT` of their own duties.
 - After publishing, any edit to the book or change to the absences puts HOLD on every sheet, until the captain publishes again. A new proposal alone doesn't.
 - Someone who is unaffected or out is told so in place of a sheet.
-- A dropped performer's sheet goes with them. Their token goes by name, so replace it before giving the name to a newcomer.
+- A dropped performer's sheet goes with them.
 - Only the current night is kept. `NIGHT` with its own name is refused, and until the first `NIGHT` it's called first-night.
 - Sending `SCENE`, `COSTUME` or `CROSSING` again replaces it. A second performer, place or duty of the same name is refused.
 - A connection is closed after a failed sign-in, a line of over 4,096 bytes, or silence for a day. A note or a title is at most 500 bytes.

@@ -8,7 +8,7 @@ A TCP console for a musical's dance captain. Mark who's out, and it divides thei
     export CAPTAIN_TOKENS=kim:replace-this-token-1 CAST_TOKENS=finn:replace-this-token-2
     tmp/main --listen 127.0.0.1:7400
 
-Each setting is a comma-separated list of `name:token`, and `CAST_TOKENS` is optional. Use random tokens of 16 bytes or more. Everything is saved in the folder that `DATA` names, or in `data`. Connections aren't encrypted, so use a network that you trust, or a tunnel.
+Each setting is a comma-separated list of `name:token`, and `CAST_TOKENS` is optional. Use random tokens of 16 bytes or more, and when someone leaves, remove theirs and restart. Everything is saved in the folder that `DATA` names, or in `data`. Connections aren't encrypted, so use a network that you trust, or a tunnel.
 
 Any line client will do, such as `nc` or `curl`. This loads the demo show, with three dancers out and one swing:
 
@@ -99,16 +99,17 @@ Times are `m:ss`, and a duty's are counted from the curtain's rise. A name is up
 - Any change to the book or the absences withdraws the proposal and leaves no sheet in force, and only `PUBLISH` puts one in force again.
 
 **Connections** (src/talk.stet, src/sign_in.stet, src/main.stet).
-- Nothing is saved except by a command, on a connection that signed in with a token from the captains' list. A command isn't answered with `OK` unless the store has said that it's saved.
+- Nothing is saved except by a command, on a connection that signed in with a token from the captains' list. A command isn't answered with `OK` unless the store has said that it's saved, and no reply is held back while a later command is being saved.
 - A performer is sent only their own sheet, or a refusal. Neither depends on anyone else's sheet or absence, on the proposal, or on the book beyond its listing them. Their own sheet does name the people that they cover, partner or hand a duty to. This says nothing of timing, or of the two fixed lines that can close a connection.
 
 The proofs take the libraries' word for storing rows and matching tokens. "Accepted" and "never refused" are about the console's own rules: a command can still fail with the disk, or by a panic, as it would if the planner had a bug. What holds after every command is proved from an empty store, and isn't tested of data that's loaded at startup.
 
 ## What's only tested
 
-- **That the planner finds cover when there is some, and obeys each `GIVE` and `CUT`.** On small shows it's compared with every possible plan. On large ones its effort is limited, and where it gave up, `REVIEW` says "not every reshuffle was tried", so try `WHO` and `GIVE`. It doesn't promise the fewest cuts overall.
+- **That the planner finds cover when there is some, and obeys each `GIVE` and `CUT`.** On small shows it's compared with every possible plan, with and without those rulings. On large ones its effort is limited, and where it gave up, `REVIEW` says "not every reshuffle was tried", so try `WHO` and `GIVE`. It doesn't promise the fewest cuts overall.
 - **The wording and order of a sheet's lines, and printing them.** On random evenings, tests compare each sheet with a plain version, and rebuild the show from the sheets' words.
 - That a performer is sent their sheet on signing in, and again when it changes.
+- That strangers can't keep a captain out, and that only wrong tokens count against an address.
 - Reading the tokens, when `GIVE` and `UNDO` are accepted, and the captain's reviews.
 - Parsing, except that only `CUT duty` is read as a cut, and the book's other edits and its limits.
 - That several consoles can act at once, and that a confirmed change survives a crash or a power failure.
