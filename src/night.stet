@@ -187,7 +187,7 @@ pub fn Night.publish(edit self, show: Show, number: Int) {
 
   // The sheets that are saved are that plan's.
   claim if succeeds and show.has_distinct_duties() {
-    @has_sheets_of(show, @split.plan) and @is_valid(show)
+    are_sheets_of(@sheets.contents(), show, @absent, @split.plan) and @is_valid(show)
   }
 
   claim identical(self, Night { ..old self, edition: @edition, sheets: @sheets })
