@@ -1,16 +1,10 @@
 # Notes
 
 ## Open questions
-- Does a lift's usual pair need clearing too? Taken as yes. A clearance is for one lift, one base and one flyer, and counts as knowing that lift.
-- May a performer who is in lose a duty of their own? Taken as yes, when that frees them to cover another.
-- Do covers share the absent performer's costume? Taken as no: whoever knows a duty has a costume for it, so no time is allowed for handing one over.
-- What if nobody has timed a crossing? Taken as impossible, even if there's a way through a third place.
-- Should `UNDO` of a cut that's already published put the sheets on hold? Taken as no: it only makes a new proposal, and the cast keep to the cut until that's published.
-- Should dropping a performer end their token? Taken as no: tokens are settings and go by name, so until it's replaced and the server restarted, theirs reads the sheet of a newcomer with that name, even on a connection that was already open. The alternatives are to refuse a name that has been dropped, or to issue tokens from the console.
-- Should one token be limited to a few connections? Taken as no, so someone who has signed in could take every place on the server and keep a captain out. A limit would have to close their oldest connection, or refuse their newest.
+None.
 
 ## Rules that must always hold
-1. Nobody is given two places at once.
+1. Nobody is given two places at once. A moment and the entrance that it's done from are one place.
 2. Nobody is given too little time to change costume and cross backstage.
 3. A lift goes only to a pair who are cleared to do it together.
 4. A duty goes only to someone who is in tonight and knows it.
@@ -19,21 +13,40 @@
 7. Only a captain changes anything, and what the console has confirmed is never lost.
 8. Sheets that aren't on hold stand for a plan that's safe for today's book and absences.
 9. A performer is sent only their own sheet.
+10. Nobody is given a moment unless they're on stage, in one entrance, for the whole of it.
+11. Nobody is given two moments at once.
+12. Whoever gains or loses a moment, or does it with a new partner or from a new entrance, is told on their sheet.
 
 ## Other rules
 - A turnaround takes the old costume's time off, plus the new one's time on, plus the crossing. Exactly that much time is enough, and nothing is needed before a performer's first duty.
-- A track is a sequence, so a line or a lift in the middle of a number is entered between two shorter duties, and not on top of a long one.
+- A crossing that nobody has timed is impossible, even if there's a way through a third place.
+- Whoever knows a duty has a costume for it, so no time is allowed for handing one over.
+- A clearance is for one lift, one base and one flyer, and counts as knowing that lift. The usual pair needs one too.
+- A performer who is in may lose a duty of their own, when that frees them to cover another.
 - The book accepts a usual track that's impossible, as one may be at a new venue. The proposal then splits it.
 - A proposal starts from the one before and keeps its covers where it can, but gives duties back to their usual performers when that's possible. Of those who are free, a spare is asked first.
 - A `GIVE` outranks essential duties, which outrank optional ones. So it can leave an essential duty uncovered, which stops publishing. It's refused if it can't be fitted in with an earlier `GIVE`.
 - A `GIVE` that stops working, after an edit to the book or a `CUT`, leaves its duty open until the captain withdraws or replaces it, even if someone else could cover.
 - An optional duty can be cut even if someone could do it.
 - `OUT` withdraws what was given to that performer. `IN` withdraws each `GIVE` and `CUT` of their own duties.
-- After publishing, any edit to the book or change to the absences puts HOLD on every sheet, until the captain publishes again. A new proposal alone doesn't.
+- After publishing, any edit to the book or change to the absences puts HOLD on every sheet, until the captain publishes again. A new proposal alone doesn't, even from `UNDO` of a published cut, which the cast keep to until the next `PUBLISH`.
 - Someone who is unaffected or out is told so in place of a sheet.
-- A dropped performer's sheet goes with them.
+- A dropped performer's sheet goes with them, but their token doesn't. Until it's replaced and the server restarted, it reads the sheet of a newcomer with that name, even on a connection that was already open.
+- A token may have any number of connections, so anyone who holds one can fill the server and keep a captain out.
 - Only the current night is kept. `NIGHT` with its own name is refused, and until the first `NIGHT` it's called first-night.
 - Sending `SCENE`, `COSTUME` or `CROSSING` again replaces it. A second performer, place or duty of the same name is refused.
 - A connection is closed after a failed sign-in, a line of over 4,096 bytes, or silence for a day. A note or a title is at most 500 bytes.
 - A public address gets 30 wrong tokens, and then one every 2 seconds. While it has no tries left, even a right token is refused, unless it has 16 bytes or more.
 - `LOGIN`, with any comments before it, has to fit in 4,096 bytes, begin within a minute and arrive within another. Until then, a full server may give the connection's place to a newcomer.
+
+## Other rules, for moments
+- A moment is a line, a prop move or a lift with no costume or places. Otherwise it's a duty like any other, and the book accepts one that no entrance surrounds.
+- Someone is on for a moment if tonight they have one `ENTRANCE`, their own or a cover, in the same scene, that starts no later and ends no earlier. For a lift, both have to be on.
+- One of a person's moments may start as another ends. Turnarounds are counted as if the moments weren't there, and `BETWEEN` never names one.
+- Moments rank as other duties do. A proposal or a `GIVE` may bring someone on for one, by giving them an entrance that they know, even one whose usual performer is in. It asks those who are already on first.
+- A `GIVE` that can't get someone on is refused, and says so. If they've been given a moment that overlaps, it blames that `GIVE` instead.
+- When an entrance is cut, its moments go to others who can be on, or are left open. That doesn't approve cutting them.
+- `WHO` gives one reason for each person, so `isn't on then` comes before `is doing`.
+- `KEEP` is for someone who does their own moment, with any usual partner, from an entrance that isn't usually theirs.
+- If a usual track has no entrance around a moment, `TRACK` says `during nothing`. If it has several, it names the first.
+- A moment is listed after every ordinary duty that starts at the same time.
