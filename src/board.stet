@@ -99,6 +99,6 @@ pub fn Board.can_follow(self, first: Call, second: Call) -> Bool {
   later = @show.duties[second.duty]
   gap = later.span.start - earlier.span.end
   gap >= 0
-    and @show.turnaround(earlier.parts[first.part], later.parts[second.part]) is some(needed)
+    and @show.turnaround(earlier.stagings[first.part], later.stagings[second.part]) is some(needed)
     and needed <= gap
 }

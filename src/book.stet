@@ -149,13 +149,14 @@ fn Book.set_crossing(edit self, from: Name, to: Name, takes: Seconds) {
 
 fn Book.add_duty(edit self, duty: Duty) {
   check_declared(@scenes, "scene", duty.scene)
-  for part in duty.parts {
-    @check_performer(part.track)
-    check_declared(@costumes, "costume", part.costume)
-    for place in [part.from, part.to] { check_declared(@places, "place", place) }
+  for position, performer in duty.usual_cast {
+    @check_performer(performer)
+    staging = duty.stagings[position]
+    check_declared(@costumes, "costume", staging.costume)
+    for place in [staging.from, staging.to] { check_declared(@places, "place", place) }
   }
 
-  if duty.parts is [base, flyer] { check_pair(base.track, flyer.track) }
+  if duty.usual_cast is [base, flyer] { check_pair(base, flyer) }
   add(edit @duties, "duty", duty.name, duty)
 }
 
@@ -167,7 +168,7 @@ fn Book.drop_performer(edit self, name: Name) {
   for duty in @duties.all().values() {
     invariant if (old self).is_valid() { @is_valid() and @clears_no_more_than(old self) }
 
-    if duty.usual_cast().has(name) {
+    if duty.usual_cast.has(name) {
       fail Refusal(:exists, "{name} still has a track, which includes {duty.name}")
     }
 

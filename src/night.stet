@@ -90,7 +90,7 @@ pub fn Night.mark_out(edit self, performer: Name) {
 pub fn Night.mark_in(edit self, show: Show, performer: Name) {
   if not @absent.swap_remove(performer) { return }
   for duty in show.duties {
-    if duty.usual_cast().has(performer) { @rulings.swap_remove(duty.name) }
+    if duty.usual_cast.has(performer) { @rulings.swap_remove(duty.name) }
   }
 
   @note_change()
@@ -126,7 +126,7 @@ pub table Fate | label: Str {
 pub fn Night.fate(self, duty: Duty) -> Fate {
   cast = @split.plan.cast(duty)
   if not cast.is_empty() {
-    return if cast == duty.usual_cast() { :usual } else { :recast }
+    return if cast == duty.usual_cast { :usual } else { :recast }
   }
 
   if duty.need is :essential { return :uncovered }
@@ -139,8 +139,11 @@ pub fn Night.fate(self, duty: Duty) -> Fate {
 pub spec fn Night.is_cut(self, duty: Name) -> Bool { @rulings.get(duty) is some(:cut) }
 
 pub fn Night.give(edit self, show: Show, duty: Duty, cast: Cast) {
-  if cast.size != duty.parts.size {
-    fail Refusal(:usage, "{duty.name} takes {duty.parts.size.with_noun("performer", "performers")}")
+  if cast.size != duty.usual_cast.size {
+    fail Refusal(
+      :usage,
+      "{duty.name} takes {duty.usual_cast.size.with_noun("performer", "performers")}",
+    )
   }
 
   if cast.first_where(name => @absent.has(name)) is some(name) {

@@ -71,7 +71,7 @@ fn choices_for(show: Show, absent: Set<Name>, spares: Set<Name>, duty: Duty) -> 
     if cast.any(name => absent.has(name)) { continue }
     var cost = 0
     for part, name in cast {
-      if name != duty.parts[part].track {
+      if name != duty.usual_cast[part] {
         cost += if spares.has(name) { 2 } else { 3 }
       }
     }

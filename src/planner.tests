@@ -134,7 +134,7 @@ fn check_random_rulings(seed: u32) {
     } else {
       var names = copy company, asked = copy state.night.rulings
       rng.shuffle(edit names)
-      names.truncate(duty.parts.size)
+      names.truncate(duty.usual_cast.size)
       asked[duty.name] = :give(names)
       response = send(edit state, "GIVE {duty.name} {names.join(" ")}")
       expect response.starts_with("ERR") != safe_plans.any(plan => keeps_to(plan, asked))
@@ -156,7 +156,7 @@ fn check_random_rulings(seed: u32) {
 test "when everyone is back, so is the usual show, if it's safe" (seed: u32) {
   var rng = random.new(seed)
   tonight = company_with(random_duties(edit rng, 4)).book.show()
-  usual = Plan { casts: Map.of(tonight.duties, duty => (duty.name, duty.usual_cast())) }
+  usual = Plan { casts: Map.of(tonight.duties, duty => (duty.name, duty.usual_cast)) }
   if not safety.passes(tonight, Set(), usual) { return }
   for name in company {
     earlier = propose(tonight, Set.of([name]), Plan {}, Map()).plan

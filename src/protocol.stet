@@ -1,7 +1,7 @@
 // Parses a line into a request.
 import ./book
 import ./reply { Refusal }
-import ./show { Costume, Duty, Kind, Name, Need, Note, Part, Scene, Seconds, Span }
+import ./show { Costume, Duty, Kind, Name, Need, Note, Scene, Seconds, Span, Staging }
 
 pub type Request = query(Query) | command(Command)
 
@@ -141,20 +141,22 @@ fn parse_material(kind: Str, name: Str) -> book.Material? {
 fn parse_duty(kind: Kind, words: [Str]) -> Duty? {
   note_at = if kind is :lift { 12 } else { 8 }
   if words.size < note_at { return none }
+  parts = words[4..note_at]
   Duty {
     name: parse_name(words[0]),
     scene: parse_name(words[1]),
     kind,
     span: parse_span(words[2]),
     need: parse_need(words[3]),
-    parts: words[4..note_at].chunks(4).map(part => parse_part(part)),
+    usual_cast: parts.chunks(4).map(part => parse_name(part[0])),
+    stagings: parts.chunks(4).map(part => parse_staging(part[1..])),
     note: parse_note(words[note_at..]),
   }
 }
 
-fn parse_part(words: [Str]) -> Part {
+fn parse_staging(words: [Str]) -> Staging {
   names = parse_names(words)
-  Part { track: names[0], costume: names[1], from: names[2], to: names[3] }
+  Staging { costume: names[0], from: names[1], to: names[2] }
 }
 
 fn parse_command(verb: Str, arguments: [Str]) -> Command? {

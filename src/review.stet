@@ -89,7 +89,7 @@ fn tally(night: Night, duties: [Duty], fates: [Fate]) -> Text {
 
 fn duty_line(night: Night, duty: Duty) -> Text {
   fate = night.fate(duty)
-  var line = "{margin(fate.label)}{duty.heading()}: {cast_text(duty.usual_cast())}"
+  var line = "{margin(fate.label)}{duty.heading()}: {cast_text(duty.usual_cast)}"
   if fate is :recast { line.add(" -> {cast_text(night.split.plan.cast(duty))}") }
   if night.rulings.get(duty.name) is some(:give(cast)) {
     line.add(

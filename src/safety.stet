@@ -1,6 +1,6 @@
 // What makes a plan safe to perform, and a check that's proved to accept just those plans. The
 // planner isn't proved, so everything that it proposes goes through this check.
-import ./show { Duty, Name, Part, Plan, Show }
+import ./show { Duty, Name, Plan, Show, Staging }
 
 // ## The rules
 
@@ -18,14 +18,14 @@ spec fn all_cast_properly(show: Show, absent: Set<Name>, plan: Plan) -> Bool {
 }
 
 spec fn is_proper_cast(show: Show, absent: Set<Name>, duty: Duty, cast: [Name]) -> Bool {
-  cast.size == duty.parts.size
+  cast.size == duty.usual_cast.size
     and (every performer in cast { show.performers.has(performer) and not absent.has(performer) })
     and if duty.kind is :lift {
       cast[0] != cast[1] and duty.cleared.has((cast[0], cast[1]))
     } else {
-      cast[0] == duty.parts[0].track
+      cast[0] == duty.usual_cast[0]
         or duty.known_by.has(cast[0])
-        or (show.performers.get(cast[0]) is some(cover) and cover.tracks.has(duty.parts[0].track))
+        or (show.performers.get(cast[0]) is some(cover) and cover.tracks.has(duty.usual_cast[0]))
     }
 }
 
@@ -62,12 +62,12 @@ spec fn comes_next(show: Show, plan: Plan, performer: Name, first: Duty, second:
 }
 
 spec fn has_time(show: Show, first: Duty, a: Int, second: Duty, b: Int) -> Bool {
-  leaving = first.parts.get(a) else return false
-  entering = second.parts.get(b) else return false
+  leaving = first.stagings.get(a) else return false
+  entering = second.stagings.get(b) else return false
   is_long_enough(show, leaving, entering, second.span.start - first.span.end)
 }
 
-spec fn is_long_enough(show: Show, first: Part, second: Part, gap: Int) -> Bool {
+spec fn is_long_enough(show: Show, first: Staging, second: Staging, gap: Int) -> Bool {
   timed = show.crossings.get((first.to, second.from))
   if first.to != second.from and timed is none { return false }
   crossing = if first.to == second.from { 0 } else { timed else 0 }
@@ -112,7 +112,7 @@ fn cast_passes(show: Show, absent: Set<Name>, duty: Duty, cast: [Name]) -> Bool 
   claim result == (cast.size == 0 or is_proper_cast(show, absent, duty, cast))
 
   if cast.any(name => absent.has(name) or not show.performers.has(name)) { return false }
-  track = duty.parts[0].track
+  track = duty.usual_cast[0]
   match cast {
     [] => true
     [base, flyer] if duty.kind is :lift => base != flyer and duty.cleared.has((base, flyer))
@@ -156,7 +156,8 @@ fn arrival_passes(show: Show, plan: Plan, at: Int, position: Int) -> Bool {
   first = show.duties[previous]
   every earlier_position, name in plan.cast(first) {
     name != performer
-      or (show.turnaround(first.parts[earlier_position], second.parts[position]) is some(needed)
+      or (show.turnaround(first.stagings[earlier_position], second.stagings[position])
+          is some(needed)
         and first.span.end + needed <= second.span.start)
   }
 }

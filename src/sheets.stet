@@ -51,8 +51,7 @@ spec fn lists_changes(
 
 // A duty that's recast or cut changes the show of everyone who does it, tonight or usually.
 spec fn is_change(duty: Duty, cast: [Name], performer: Name) -> Bool {
-  tracks = duty.parts.map(part => part.track)
-  cast != tracks and (cast.has(performer) or tracks.has(performer))
+  cast != duty.usual_cast and (cast.has(performer) or duty.usual_cast.has(performer))
 }
 
 // ## Writing them
@@ -114,14 +113,13 @@ fn change_to(duty: Duty, cast: [Name], performer: Name) -> Text? {
   // Nobody is told to skip a duty that they're in, or to do one that they aren't in.
   claim if result is some(line) { line.starts_with("SKIP") == not cast.has(performer) }
 
-  usual_cast = duty.usual_cast()
-  if cast == usual_cast { return none }
+  if cast == duty.usual_cast { return none }
   position = cast.find(performer) else {
-    if not usual_cast.has(performer) { return none }
+    if not duty.usual_cast.has(performer) { return none }
     reason = if cast.is_empty() { "it's cut" } else { "it goes to {cast_text(cast)}" }
     return "SKIP    {duty.heading()} ({duty.scene}): {reason}"
   }
 
-  label = if usual_cast[position] == performer { "PARTNER" } else { "COVER  " }
+  label = if duty.usual_cast[position] == performer { "PARTNER" } else { "COVER  " }
   "{label} {duty.directions(cast, position)}"
 }

@@ -34,7 +34,7 @@ fn performed(edit state: State, tonight: Show) -> Plan {
       position = if line.starts_with("  COVER") {
         if line.contains("lifted by") { 1 } else { 0 }
       } else {
-        duty.parts.find_where(part => part.track == performer) else continue
+        duty.usual_cast.find(performer) else continue
       }
 
       parts.get_or_insert(duty.name, []).push((position, performer))
@@ -103,22 +103,22 @@ fn expected_sheet(tonight: Show, plan: Plan, performer: Name) -> List<Text> {
   var latest: (Int, Int)? = none, usual_latest: (Int, Int)? = none  // a duty, and a part in it
   for at, duty in tonight.duties {
     cast: List<Name> = plan.casts.get(duty.name) else []
-    tracks = duty.parts.map(part => part.track)
+    tracks = duty.usual_cast
     heading =
       "{minutes(duty.span.start)}-{minutes(duty.span.end)} {duty.kind.name} {duty.name} (ball)"
     if cast.find(performer) is some(position) {
-      part = duty.parts[position]
+      part = duty.stagings[position]
       if latest is some((earlier, earlier_position))
-          and (latest != usual_latest or part.track != performer) {
+          and (latest != usual_latest or tracks[position] != performer) {
         lines.append(
           expected_between(tonight, tonight.duties[earlier], earlier_position, duty, part)
         )
       }
 
-      opening = if part.track == performer {
+      opening = if tracks[position] == performer {
         "PARTNER {heading}"
       } else {
-        "COVER   {heading} for {part.track}"
+        "COVER   {heading} for {tracks[position]}"
       }
 
       partner: Text = match (cast.size, position) {
@@ -148,9 +148,9 @@ fn expected_between(
   first: Duty,
   position: Int,
   second: Duty,
-  next: show.Part,
+  next: show.Staging,
 ) -> List<Text> {
-  worn = first.parts[position]
+  worn = first.stagings[position]
   var steps = List<Text>(), needed = 0
   if worn.costume != next.costume {
     steps.push("change {worn.costume} to {next.costume}")

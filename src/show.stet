@@ -1,4 +1,5 @@
 // A show as it's usually performed: who does what, when, where and in which costume.
+import server/store
 
 // What a performer, a place, a costume, a scene, a duty or a night is called at the console.
 pub type Name = Text where is_name(it)
@@ -25,9 +26,8 @@ pub data Performer { tracks: Set<Name> = Set() }
 pub data Costume { to_put_on: Seconds, to_take_off: Seconds }
 pub data Scene { title: Note }
 
-// One person's share of a duty. `track` is the performer who usually does it, and they go on at
-// the place `from` and come off at `to`.
-pub data Part { track: Name, costume: Name, from: Name, to: Name }
+// How one person plays their part in a duty. They go on at the place `from`, and come off at `to`.
+pub data Staging { costume: Name, from: Name, to: Name }
 
 pub type Kind = entrance | line | prop | lift
 pub type Need = essential | optional
@@ -40,11 +40,12 @@ pub data Duty {
   kind: Kind,
   span: Span,
   need: Need,
-  parts: List<Part>,
+  usual_cast: Cast,
+  stagings: List<Staging>,  // for each of the cast
   note: Note,
   known_by: Set<Name> = Set(),  // those who have learned this duty by itself, unless it's a lift
   cleared: Set<(Name, Name)> = Set(),  // each base and flyer who may do this lift together
-} where parts.size == if kind is :lift { 2 } else { 1 }
+} where usual_cast.size == (if kind is :lift { 2 } else { 1 }) and stagings.size == usual_cast.size
 
 pub data Show {
   performers: Map<Name, Performer>,
@@ -74,16 +75,14 @@ pub data Plan { casts: Map<Name, Cast> = Map() }
 
 pub fn Plan.cast(self, duty: Duty) -> [Name] { @casts.get(duty.name) else [] }
 
-pub fn Duty.usual_cast(self) -> Cast { @parts.map(part => part.track) }
-
 pub spec fn Show.is_usual(self, plan: Plan) -> Bool {
-  every duty in @duties { plan.cast(duty) == duty.parts.map(part => part.track) }
+  every duty in @duties { plan.cast(duty) == duty.usual_cast }
 }
 
 pub fn Show.usual_plan(self) -> Plan {
   claim if @has_distinct_duties() { @is_usual(result) }
 
-  Plan { casts: Map.of(@duties, duty => (duty.name, duty.usual_cast())) }
+  Plan { casts: Map.of(@duties, duty => (duty.name, duty.usual_cast)) }
 }
 
 // Every cast that could do a duty, if they were in and had the time.
@@ -94,7 +93,7 @@ pub fn Show.casts_for(self, duty: Duty) -> List<Cast> {
     return casts
   }
 
-  track = duty.parts[0].track
+  track = duty.usual_cast[0]
   for name, performer in @performers {
     if name == track or performer.tracks.has(track) or duty.known_by.has(name) {
       casts.push([name])
@@ -106,12 +105,12 @@ pub fn Show.casts_for(self, duty: Duty) -> List<Cast> {
 
 // A spare performer, or swing, has no track of their own.
 pub fn Show.is_spare(self, performer: Name) -> Bool {
-  @duties.all(duty => duty.parts.all(part => part.track != performer))
+  @duties.all(duty => not duty.usual_cast.has(performer))
 }
 
 // The seconds that it takes to change and cross between two parts, one after the other. It's none
 // if nobody has timed that.
-pub fn Show.turnaround(self, first: Part, second: Part) -> Int? {
+pub fn Show.turnaround(self, first: Staging, second: Staging) -> Int? {
   var seconds = 0
   if first.costume != second.costume {
     seconds += (try @costumes.get(first.costume)).to_take_off
@@ -130,14 +129,56 @@ pub fn Duty.heading(self) -> Text {
 
 // Says all that one member of a cast needs to do their part.
 pub fn Duty.directions(self, cast: [Name], position: Int) -> Text {
-  part = @parts[position]
+  track = @usual_cast[position]
+  staging = @stagings[position]
   var line = "{@heading()} ({@scene})"
-  if cast[position] != part.track { line.add(" for {part.track}") }
+  if cast[position] != track { line.add(" for {track}") }
   if cast is [base, flyer] {
     line.add(if position == 0 { ", lifting {flyer}" } else { ", lifted by {base}" })
   }
 
-  line.add(", {part.from} to {part.to} in {part.costume}")
+  line.add(", {staging.from} to {staging.to} in {staging.costume}")
   if not @note.is_empty() { line.add(": {@note}") }
   line
+}
+
+// ## Duties that were saved before there were moments
+
+data PartV1 { track: Name, costume: Name, from: Name, to: Name }
+
+data DutyV1 {
+  name: Name,
+  scene: Name,
+  kind: Kind,
+  span: Span,
+  need: Need,
+  parts: List<PartV1>,
+  note: Note,
+  known_by: Set<Name> = Set(),
+  cleared: Set<(Name, Name)> = Set(),
+} where parts.size == if kind is :lift { 2 } else { 1 }
+
+pub DutyV1 is store.Row
+
+pub Duty is store.Row {
+  version = 2
+
+  fn upgrade(take old: DutyV1) -> Duty {
+    Duty {
+      name: old.name,
+      scene: old.scene,
+      kind: old.kind,
+      span: old.span,
+      need: old.need,
+      usual_cast: old.parts.map(part => part.track),
+      stagings: old.parts.map(part => Staging {
+        costume: part.costume,
+        from: part.from,
+        to: part.to,
+      }),
+      note: old.note,
+      known_by: old.known_by,
+      cleared: old.cleared,
+    }
+  }
 }

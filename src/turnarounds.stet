@@ -1,10 +1,10 @@
 // Describes what a performer has to do between one duty and their next.
-import ./show { Duty, Name, Part, Plan, Show, clock }
+import ./show { Duty, Name, Plan, Show, Staging, clock }
 
 // One performer's part in one duty.
 data Appearance { duty: read Duty, position: Int }
 
-fn Appearance.part(self) -> read Part { @duty.parts[@position] }
+fn Appearance.staging(self) -> read Staging { @duty.stagings[@position] }
 
 fn appearance_in(plan: Plan, duty: Duty, performer: Name) -> Appearance? {
   Appearance { duty, position: try plan.cast(duty).find(performer) }
@@ -23,8 +23,8 @@ pub spec fn is_new(show: Show, usual: Plan, plan: Plan, at: Int, performer: Name
   any earlier in 0..at {
     route(show, plan, earlier, at, performer) is some((a, b))
       and route(show, usual, earlier, at, performer) != (a, b)
-      and show.duties[earlier].parts.get(a) is some(first)
-      and show.duties[at].parts.get(b) is some(second)
+      and show.duties[earlier].stagings.get(a) is some(first)
+      and show.duties[at].stagings.get(b) is some(second)
       and (first.costume != second.costume or first.to != second.from)
   }
 }
@@ -45,7 +45,7 @@ pub fn unfamiliar(show: Show, usual: Plan, plan: Plan, at: Int, performer: Name)
 
   (first, second) = try leading_to(show, plan, at, performer)
   if leading_to(show, usual, at, performer) == (first, second) { return none }
-  if steps(first.part(), second.part()).is_empty() { return none }
+  if steps(first.staging(), second.staging()).is_empty() { return none }
   "after {first.duty.name}, {describe(show, first, second)}"
 }
 
@@ -69,19 +69,22 @@ pub fn obstacle(show: Show, plan: Plan, at: Int, position: Int, performer: Name)
 fn hindrance(show: Show, first: Appearance, second: Appearance, when: Str, other: Name) -> Text? {
   gap = second.duty.span.start - first.duty.span.end
   if gap < 0 { return "is doing {other}" }
-  if show.turnaround(first.part(), second.part()) is some(needed) and needed <= gap { return none }
+  if show.turnaround(first.staging(), second.staging()) is some(needed) and needed <= gap {
+    return none
+  }
+
   "can't {describe(show, first, second)} {when} {other}"
 }
 
 fn describe(show: Show, first: Appearance, second: Appearance) -> Text {
   require first.duty.span.end <= second.duty.span.start
 
-  todo = steps(first.part(), second.part()).join(" and ")
-  needed = show.turnaround(first.part(), second.part()) else return "{todo} (never timed)"
+  todo = steps(first.staging(), second.staging()).join(" and ")
+  needed = show.turnaround(first.staging(), second.staging()) else return "{todo} (never timed)"
   "{todo} (takes {clock(needed)} of {clock(second.duty.span.start - first.duty.span.end)})"
 }
 
-fn steps(first: Part, second: Part) -> List<Text> {
+fn steps(first: Staging, second: Staging) -> List<Text> {
   var todo = List<Text>()
   if first.costume != second.costume { todo.push("change {first.costume} to {second.costume}") }
   if first.to != second.from { todo.push("cross {first.to} to {second.from}") }

@@ -15,7 +15,7 @@ pub fn cast(show: Show) -> Reply {
 
 pub fn track(show: Show, performer: Name) -> Reply {
   lines = show.duties.filter_map(duty => {
-    duty.directions(duty.usual_cast(), try duty.usual_cast().find(performer))
+    duty.directions(duty.usual_cast, try duty.usual_cast.find(performer))
   })
 
   Reply { lines }
