@@ -46,7 +46,7 @@ pub fn Book.show(self) -> Show {
     every entry in @duties.entries() { entry.1.name == entry.0 }
   }
 
-  duties = @duties.all().values().sorted_by(duty => duty.span.start)
+  duties = @duties.all().values().sorted_by(duty => (duty.span.start, duty.is_moment()))
   Show {
     performers: @performers.all().to_map(),
     costumes: @costumes.all().to_map(),
@@ -151,6 +151,7 @@ fn Book.add_duty(edit self, duty: Duty) {
   check_declared(@scenes, "scene", duty.scene)
   for position, performer in duty.usual_cast {
     @check_performer(performer)
+    if duty.is_moment() { continue }
     staging = duty.stagings[position]
     check_declared(@costumes, "costume", staging.costume)
     for place in [staging.from, staging.to] { check_declared(@places, "place", place) }

@@ -13,6 +13,55 @@ test "a track lists a performer's duties in running order" {
     """
 }
 
+test "a track lists a moment after the entrance that it's done from, if there is one" {
+  var state = company_with("""
+    SCENE feast
+    ENTRANCE waltz ball 1:00-3:00 essential ann gown left left
+    LINE speech ball 4:00-5:00 essential ann gown left left
+    moment line Bow ball 1:00-1:10 ESSENTIAL ann  Good   evening
+    MOMENT PROP cup feast 2:00-2:10 optional ann
+    MOMENT LIFT swan ball 2:50-3:00 optional cal ann On the last bar
+    MOMENT PROP fan ball 2:55-3:01 optional ann
+    MOMENT PROP glass ball 4:10-4:20 optional ann
+    """)
+  expect send(edit state, "TRACK ann") == """
+      1:00-3:00 entrance waltz (ball), left to left in gown
+      1:00-1:10 line bow (ball), during waltz: Good evening
+      2:00-2:10 prop cup (feast), during nothing
+      2:50-3:00 lift swan (ball), lifted by cal, during waltz: On the last bar
+      2:55-3:01 prop fan (ball), during nothing
+      4:00-5:00 line speech (ball), left to left in gown
+      4:10-4:20 prop glass (ball), during nothing
+    OK
+    """
+  expect send(edit state, "TRACK cal")
+    == "  2:50-3:00 lift swan (ball), lifting ann, during nothing: On the last bar\nOK"
+}
+
+test "a moment is learned, cleared, retimed and dropped as any duty is" {
+  var state = company_with("""
+    MOMENT LINE bow ball 1:00-1:10 essential ann
+    MOMENT LIFT swan ball 2:00-2:10 optional cal bea
+    KNOWS sam TRACK ann
+    KNOWS cal DUTY bow
+    CLEAR swan sam bea
+    RETIME bow 1:05-1:15
+    """)
+  expect send(edit state, "WHO bow") == "  ann\n  cal\n  sam\nOK"
+  expect send(edit state, "WHO swan") == "  sam lifting bea\nOK"
+  expect send(edit state, "TRACK ann") == "  1:05-1:15 line bow (ball), during nothing\nOK"
+  expect send(edit state, "DROP PERFORMER ann").starts_with("ERR exists")
+  send_all(edit state, "DROP DUTY bow\nDROP PERFORMER ann")
+}
+
+test "HELP lists the forms of a moment, and so does a refusal" {
+  var state = company_with("")
+  response = send(edit state, each("HELP", "MOMENT LIFT swan"))
+  for (kind, cast) in [("LINE", "performer"), ("PROP", "performer"), ("LIFT", "base flyer")] {
+    expect response.contains("MOMENT {kind} name scene m:ss-m:ss essential|optional {cast} [note]")
+  }
+}
+
 test "a bad edit is refused with its reason" {
   var state = company_with("PROP tray ball 0:00-0:10 essential bea coat left left")
   for (line, code) in [
@@ -42,6 +91,17 @@ test "a bad edit is refused with its reason" {
     ("KNOWS sam SCENE ball", "usage"),
     ("RETIME tray 5:00", "usage"),
     ("LIFT swan ball 5:00-5:10 optional ann coat left left", "usage"),
+    ("MOMENT", "usage"),
+    ("MOMENT ENTRANCE cup ball 5:00-5:10 optional ann", "usage"),
+    ("MOMENT MOMENT cup ball 5:00-5:10 optional ann", "usage"),
+    ("MOMENT PROP cup ball 5:00-5:10 optional", "usage"),
+    ("MOMENT PROP cup ball 5:00-5:00 optional ann", "usage"),
+    ("MOMENT PROP tray ball 5:00-5:10 optional ann", "exists"),
+    ("MOMENT PROP cup feast 5:00-5:10 optional ann", "missing"),
+    ("MOMENT PROP cup ball 5:00-5:10 optional zed", "missing"),
+    ("MOMENT LIFT swan ball 5:00-5:10 optional ann", "usage"),
+    ("MOMENT LIFT swan ball 5:00-5:10 optional ann ann", "usage"),
+    ("MOMENT LIFT swan ball 5:00-5:10 optional ann zed", "missing"),
   ] {
     expect send(edit state, line).starts_with("ERR {code} ")
   }

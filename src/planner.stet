@@ -67,6 +67,7 @@ fn rank_of(duty: Duty, ruling: Ruling?) -> Rank {
 // The usual cast costs nothing, and a spare costs less than someone with a track of their own.
 fn choices_for(show: Show, absent: Set<Name>, spares: Set<Name>, duty: Duty) -> List<Choice> {
   var choices = List<Choice>()
+  if duty.is_moment() { return choices }  // The board can't yet tell who's on for one.
   for cast in show.casts_for(duty) {
     if cast.any(name => absent.has(name)) { continue }
     var cost = 0

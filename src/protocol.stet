@@ -38,6 +38,9 @@ pub const usages: List<Text> = [
   "LINE {duty_usage} performer costume from to [note]",
   "PROP {duty_usage} performer costume from to [note]",
   "LIFT {duty_usage} base costume from to flyer costume from to [note]",
+  "MOMENT LINE {duty_usage} performer [note]",
+  "MOMENT PROP {duty_usage} performer [note]",
+  "MOMENT LIFT {duty_usage} base flyer [note]",
   "RETIME duty m:ss-m:ss",
   "DROP DUTY|PERFORMER name",
   "KNOWS performer TRACK|DUTY name",
@@ -98,9 +101,12 @@ pub fn parse(line: [u8]) -> Request {
   if parse_command(verb, arguments) is some(command) { return :command(command) }
   if parse_query(verb, arguments) is some(query) { return :query(query) }
 
-  usage = usages.first_where(usage => usage.cut(' ').0 == verb)
-    else fail Refusal(:usage, "that isn't a command, and HELP lists them")
-  fail Refusal(:usage, usage)
+  forms = usages.filter(usage => usage.cut(' ').0 == verb)
+  if forms.is_empty() {
+    fail Refusal(:usage, "that isn't a command, and HELP lists them")
+  }
+
+  fail Refusal(:usage, forms.join(", or "))
 }
 
 fn parse_edit(verb: Str, arguments: [Str]) -> book.Edit? {
@@ -125,7 +131,8 @@ fn parse_edit(verb: Str, arguments: [Str]) -> book.Edit? {
     ("CLEAR", [lift, base, flyer]) => :clear(parse_name(lift), parse_name(base), parse_name(flyer))
     ("UNCLEAR", [lift, base, flyer]) =>
       :unclear(parse_name(lift), parse_name(base), parse_name(flyer))
-    else => :add_duty(try parse_duty(try Kind.from_name(verb.lower_ascii()), arguments))
+    ("MOMENT", [kind, ..]) => :add_duty(try parse_duty(kind, arguments[1..], is_moment: true))
+    else => :add_duty(try parse_duty(verb, arguments, is_moment: false))
   }
 }
 
@@ -137,9 +144,13 @@ fn parse_material(kind: Str, name: Str) -> book.Material? {
   }
 }
 
-// A duty has four words of its own, then four for each part, and then its note.
-fn parse_duty(kind: Kind, words: [Str]) -> Duty? {
-  note_at = if kind is :lift { 12 } else { 8 }
+// A duty has four words of its own, then its parts, and then its note. A part is a performer and
+// their staging, which a moment leaves out.
+fn parse_duty(kind_name: Str, words: [Str], is_moment: Bool) -> Duty? {
+  kind = try Kind.from_name(kind_name.lower_ascii())
+  if is_moment and kind is :entrance { return none }
+  part_size = if is_moment { 1 } else { 4 }
+  note_at = 4 + if kind is :lift { 2 * part_size } else { part_size }
   if words.size < note_at { return none }
   parts = words[4..note_at]
   Duty {
@@ -148,8 +159,8 @@ fn parse_duty(kind: Kind, words: [Str]) -> Duty? {
     kind,
     span: parse_span(words[2]),
     need: parse_need(words[3]),
-    usual_cast: parts.chunks(4).map(part => parse_name(part[0])),
-    stagings: parts.chunks(4).map(part => parse_staging(part[1..])),
+    usual_cast: parts.chunks(part_size).map(part => parse_name(part[0])),
+    stagings: if is_moment { [] } else { parts.chunks(4).map(part => parse_staging(part[1..])) },
     note: parse_note(words[note_at..]),
   }
 }

@@ -28,7 +28,7 @@ spec fn lists_changes(
   has_each_duty = every at in 0..count {
     duty = show.duties[at]
     if is_change(duty, plan.cast(duty), performer) {
-      change_to(duty, plan.cast(duty), performer) is some(line) and lines.has(line)
+      change_to(show, plan, duty, performer) is some(line) and lines.has(line)
     }
   }
 
@@ -41,7 +41,7 @@ spec fn lists_changes(
   has_nothing_else = every line in lines {
     any at in 0..count {
       duty = show.duties[at]
-      change_to(duty, plan.cast(duty), performer) == line
+      change_to(show, plan, duty, performer) == line
         or turnaround_before(show, usual, plan, at, performer) == line
     }
   }
@@ -87,7 +87,7 @@ fn write(show: Show, usual: Plan, plan: Plan, performer: Name) -> List<Text> {
     invariant lists_changes(lines, show, usual, plan, performer, at)
 
     if turnaround_before(show, usual, plan, at, performer) is some(line) { lines.push(line) }
-    if change_to(duty, plan.cast(duty), performer) is some(line) { lines.push(line) }
+    if change_to(show, plan, duty, performer) is some(line) { lines.push(line) }
   }
 
   lines
@@ -99,20 +99,23 @@ fn turnaround_before(show: Show, usual: Plan, plan: Plan, at: Int, performer: Na
   "BETWEEN {try turnarounds.unfamiliar(show, usual, plan, at, performer)}"
 }
 
-fn change_to(duty: Duty, cast: [Name], performer: Name) -> Text? {
-  claim (result is not none) == is_change(duty, cast, performer)
+fn change_to(show: Show, plan: Plan, duty: Duty, performer: Name) -> Text? {
+  claim (result is not none) == is_change(duty, plan.cast(duty), performer)
 
   // The line is about this duty, and gives the directions for the performer's own part in it.
   claim if result is some(line) {
-    match cast.find(performer) {
-      some(position) => line.ends_with(duty.directions(cast, position))
+    match plan.cast(duty).find(performer) {
+      some(position) => line.ends_with(show.directions(plan, duty, position))
       none => line.starts_with("SKIP    {duty.heading()}")
     }
   }
 
   // Nobody is told to skip a duty that they're in, or to do one that they aren't in.
-  claim if result is some(line) { line.starts_with("SKIP") == not cast.has(performer) }
+  claim if result is some(line) {
+    line.starts_with("SKIP") == not plan.cast(duty).has(performer)
+  }
 
+  cast = plan.cast(duty)
   if cast == duty.usual_cast { return none }
   position = cast.find(performer) else {
     if not duty.usual_cast.has(performer) { return none }
@@ -121,5 +124,5 @@ fn change_to(duty: Duty, cast: [Name], performer: Name) -> Text? {
   }
 
   label = if duty.usual_cast[position] == performer { "PARTNER" } else { "COVER  " }
-  "{label} {duty.directions(cast, position)}"
+  "{label} {show.directions(plan, duty, position)}"
 }

@@ -41,18 +41,41 @@ pub data Duty {
   span: Span,
   need: Need,
   usual_cast: Cast,
-  stagings: List<Staging>,  // for each of the cast
+  stagings: List<Staging>,  // for each of the cast, unless it's a moment
   note: Note,
   known_by: Set<Name> = Set(),  // those who have learned this duty by itself, unless it's a lift
   cleared: Set<(Name, Name)> = Set(),  // each base and flyer who may do this lift together
-} where usual_cast.size == (if kind is :lift { 2 } else { 1 }) and stagings.size == usual_cast.size
+}
+  where usual_cast.size == (if kind is :lift { 2 } else { 1 })
+    and (stagings.size == usual_cast.size or (stagings.size == 0 and kind is not :entrance))
+
+// A moment is a line, a prop move or a lift inside a number, so its cast are already on.
+pub fn Duty.is_moment(self) -> Bool { @stagings.is_empty() }
+
+// Whether being in an entrance puts someone on stage for the whole of a moment.
+pub spec fn is_inside(moment: Duty, entrance: Duty) -> Bool {
+  moment.is_moment()
+    and entrance.kind is :entrance
+    and entrance.scene == moment.scene
+    and entrance.span.start <= moment.span.start < moment.span.end <= entrance.span.end
+}
+
+pub fn Duty.surrounds(self, other: Duty) -> Bool {
+  claim result == is_inside(other, self)
+
+  @span.start <= other.span.start
+    and @span.end >= other.span.end
+    and @kind is :entrance
+    and other.is_moment()
+    and @scene == other.scene
+}
 
 pub data Show {
   performers: Map<Name, Performer>,
   costumes: Map<Name, Costume>,
   crossings: Map<(Name, Name), Seconds>,
   scenes: Map<Name, Scene>,
-  duties: List<Duty>,  // in the order that they start
+  duties: List<Duty>,  // in the order that they start, and with moments last in a tie
 }
 
 pub spec fn Show.is_in_running_order(self) -> Bool {
@@ -83,6 +106,16 @@ pub fn Show.usual_plan(self) -> Plan {
   claim if @has_distinct_duties() { @is_usual(result) }
 
   Plan { casts: Map.of(@duties, duty => (duty.name, duty.usual_cast)) }
+}
+
+// The entrance that a performer is in for the whole of a moment.
+pub fn Show.entrance_for(self, plan: Plan, moment: Duty, performer: Name) -> read Duty? {
+  claim (result is not none)
+    == any duty in @duties { is_inside(moment, duty) and plan.cast(duty).has(performer) }
+
+  claim if result is some(duty) { is_inside(moment, duty) and plan.cast(duty).has(performer) }
+
+  @duties.first_where(duty => duty.surrounds(moment) and plan.cast(duty).has(performer))
 }
 
 // Every cast that could do a duty, if they were in and had the time.
@@ -127,19 +160,30 @@ pub fn Duty.heading(self) -> Text {
   "{clock(@span.start)}-{clock(@span.end)} {@kind.name} {@name}"
 }
 
-// Says all that one member of a cast needs to do their part.
-pub fn Duty.directions(self, cast: [Name], position: Int) -> Text {
-  track = @usual_cast[position]
-  staging = @stagings[position]
-  var line = "{@heading()} ({@scene})"
+// Says all that one member of a duty's cast needs to do their part.
+pub fn Show.directions(self, plan: Plan, duty: Duty, position: Int) -> Text {
+  cast = plan.cast(duty)
+  track = duty.usual_cast[position]
+  var line = "{duty.heading()} ({duty.scene})"
   if cast[position] != track { line.add(" for {track}") }
   if cast is [base, flyer] {
     line.add(if position == 0 { ", lifting {flyer}" } else { ", lifted by {base}" })
   }
 
-  line.add(", {staging.from} to {staging.to} in {staging.costume}")
-  if not @note.is_empty() { line.add(": {@note}") }
+  if duty.is_moment() {
+    line.add(", {@during(plan, duty, cast[position])}")
+  } else {
+    staging = duty.stagings[position]
+    line.add(", {staging.from} to {staging.to} in {staging.costume}")
+  }
+
+  if not duty.note.is_empty() { line.add(": {duty.note}") }
   line
+}
+
+pub fn Show.during(self, plan: Plan, moment: Duty, performer: Name) -> Text {
+  entrance = @entrance_for(plan, moment, performer) else return "during nothing"
+  "during {entrance.name}"
 }
 
 // ## Duties that were saved before there were moments

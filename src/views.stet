@@ -14,8 +14,9 @@ pub fn cast(show: Show) -> Reply {
 }
 
 pub fn track(show: Show, performer: Name) -> Reply {
+  usual = show.usual_plan()
   lines = show.duties.filter_map(duty => {
-    duty.directions(duty.usual_cast, try duty.usual_cast.find(performer))
+    show.directions(usual, duty, try duty.usual_cast.find(performer))
   })
 
   Reply { lines }
