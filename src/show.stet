@@ -98,6 +98,11 @@ pub data Plan { casts: Map<Name, Cast> = Map() }
 
 pub fn Plan.cast(self, duty: Duty) -> [Name] { @casts.get(duty.name) else [] }
 
+// Those who come on for a duty, and so may have had to change or cross. Nobody does for a moment.
+pub fn Plan.coming_on(self, duty: Duty) -> [Name] {
+  if duty.is_moment() { [] } else { @cast(duty) }
+}
+
 pub spec fn Show.is_usual(self, plan: Plan) -> Bool {
   every duty in @duties { plan.cast(duty) == duty.usual_cast }
 }
@@ -108,11 +113,13 @@ pub fn Show.usual_plan(self) -> Plan {
   Plan { casts: Map.of(@duties, duty => (duty.name, duty.usual_cast)) }
 }
 
+pub spec fn Show.is_on(self, plan: Plan, moment: Duty, performer: Name) -> Bool {
+  any duty in @duties { is_inside(moment, duty) and plan.cast(duty).has(performer) }
+}
+
 // The entrance that a performer is in for the whole of a moment.
 pub fn Show.entrance_for(self, plan: Plan, moment: Duty, performer: Name) -> read Duty? {
-  claim (result is not none)
-    == any duty in @duties { is_inside(moment, duty) and plan.cast(duty).has(performer) }
-
+  claim (result is not none) == @is_on(plan, moment, performer)
   claim if result is some(duty) { is_inside(moment, duty) and plan.cast(duty).has(performer) }
 
   @duties.first_where(duty => duty.surrounds(moment) and plan.cast(duty).has(performer))
