@@ -14,7 +14,7 @@ pub data Move { duty: Int, choice: Int? }
 // One part of one duty.
 pub data Call { duty: Int, part: Int }
 
-// A performer can't get from one call to their next.
+// A performer can't get from one call to their next, or has two moments at once.
 pub data Clash { performer: Name, first: Call, second: Call }
 
 pub type Board {
@@ -22,26 +22,46 @@ pub type Board {
   pub readonly choices: [List<Choice>],
   pub readonly ranks: [Rank],
   pub readonly chosen: List<Int?>,
-  calls: Map<Name, List<Call>>,  // each performer's, in running order
+  pub readonly entrances_around: List<List<Int>>,  // for each moment
+
+  // Each performer's calls, in running order. Moments are kept apart, since they only clash with
+  // each other.
+  calls: Map<Name, List<Call>>,
+  moments: Map<Name, List<Call>>,
 }
 
-// Begins with as much of an earlier plan as still works, so there are no clashes.
+// Begins with as much of an earlier plan as still works, so there are no clashes, and everyone is
+// on for their moments.
 pub fn Board.new(show: Show, choices: [List<Choice>], ranks: [Rank], earlier: Plan) -> Board {
   var board = Board {
     show,
     choices,
     ranks,
     chosen: List.filled(show.duties.size, none),
+    entrances_around: show.duties.map(duty => entrances_around(show, duty)),
     calls: Map.of(show.performers.keys(), name => (name, List<Call>())),
+    moments: Map.of(show.performers.keys(), name => (name, List<Call>())),
   }
 
   for at, duty in show.duties {
     choice = choices[at].find_where(option => option.cast == earlier.cast(duty))
     undo = board.make(Move { duty: at, choice })
-    if board.clash_near(undo) is not none { _ = board.make(undo) }
+    if board.clash_near(undo) is not none or board.offstage(Move { duty: at, choice }) is not none {
+      _ = board.make(undo)
+    }
   }
 
   board
+}
+
+fn entrances_around(show: Show, duty: Duty) -> List<Int> {
+  var entrances = List<Int>()
+  if not duty.is_moment() { return entrances }
+  for at, other in show.duties {
+    if other.surrounds(duty) { entrances.push(at) }
+  }
+
+  entrances
 }
 
 pub fn Board.plan(self) -> Plan {
@@ -57,16 +77,22 @@ pub fn Move.cast(self, choices: [List<Choice>]) -> [Name] {
   choices[@duty][@choice else return []].cast
 }
 
+// The move that would leave a duty as it is.
+pub fn Board.current(self, duty: Int) -> Move { Move { duty, choice: @chosen[duty] } }
+
+pub fn Board.is_moment(self, duty: Int) -> Bool { @show.duties[duty].is_moment() }
+
 // Returns the move that undoes this one.
 pub fn Board.make(edit self, move: Move) -> Move {
   undo = Move { duty: move.duty, choice: replace(edit @chosen[move.duty], move.choice) }
+  edit lists = if @show.duties[move.duty].is_moment() { @moments } else { @calls }
   for performer in undo.cast(@choices) {
-    edit calls = @calls[performer]
+    edit calls = lists[performer]
     _ = calls.remove(calls.partition_point(call => call.duty < move.duty))
   }
 
   for part, performer in move.cast(@choices) {
-    edit calls = @calls[performer]
+    edit calls = lists[performer]
     calls.insert(calls.partition_point(call => call.duty < move.duty), Call {
       duty: move.duty,
       part,
@@ -79,9 +105,9 @@ pub fn Board.make(edit self, move: Move) -> Move {
 // Finds a clash that a move may have caused, given its undo. Whoever lost the duty is checked too,
 // since it may have been their way across the stage.
 pub fn Board.clash_near(self, undo: Move) -> Clash? {
-  for move in [Move { duty: undo.duty, choice: @chosen[undo.duty] }, undo] {
+  for move in [@current(undo.duty), undo] {
     for performer in move.cast(@choices) {
-      calls = @calls[performer]
+      calls = if @is_moment(move.duty) { @moments[performer] } else { @calls[performer] }
       at = calls.partition_point(call => call.duty < move.duty)
       for next in max(at, 1)..min(at + 2, calls.size) {
         if not @can_follow(calls[next - 1], calls[next]) {
@@ -98,7 +124,31 @@ pub fn Board.can_follow(self, first: Call, second: Call) -> Bool {
   earlier = @show.duties[first.duty]
   later = @show.duties[second.duty]
   gap = later.span.start - earlier.span.end
+  if later.is_moment() { return gap >= 0 }
   gap >= 0
     and @show.turnaround(earlier.stagings[first.part], later.stagings[second.part]) is some(needed)
     and needed <= gap
+}
+
+// The moments that a move may have left someone off stage for, given its undo.
+pub fn Board.moments_near(self, undo: Move) -> List<Int> {
+  if @is_moment(undo.duty) { return [undo.duty] }
+  end = @show.duties[undo.duty].span.end
+  undo.cast(@choices).flat_map(performer => {
+    calls = @moments[performer]
+    first = calls.partition_point(call => call.duty < undo.duty)
+    last = calls.partition_point(call => @show.duties[call.duty].span.start < end)
+    calls[first..last].map(call => call.duty)
+  })
+}
+
+// Someone who isn't on for the moment that a move gives them. Only their latest call is looked at,
+// so the board mustn't have a clash.
+pub fn Board.offstage(self, move: Move) -> read Name? {
+  if not @is_moment(move.duty) { return none }
+  move.cast(@choices).first_where(performer => {
+    calls = @calls[performer]
+    latest = calls[..calls.partition_point(call => call.duty < move.duty)].last() else return true
+    not @show.duties[latest.duty].surrounds(@show.duties[move.duty])
+  })
 }

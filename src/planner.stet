@@ -3,6 +3,7 @@
 // It works as a captain would. It gives an open duty to someone, and if that makes a clash, mends
 // it with another move, and so on. Shorter chains of moves are tried first, so few people are
 // disturbed. Every way to mend a clash is tried, so a search that finishes has missed nothing.
+// Once there's no clash, it does the same for each moment that someone isn't on for.
 import ./board { Board, Call, Choice, Clash, Move, Rank }
 import ./show { Cast, Duty, Name, Plan, Show }
 
@@ -67,7 +68,6 @@ fn rank_of(duty: Duty, ruling: Ruling?) -> Rank {
 // The usual cast costs nothing, and a spare costs less than someone with a track of their own.
 fn choices_for(show: Show, absent: Set<Name>, spares: Set<Name>, duty: Duty) -> List<Choice> {
   var choices = List<Choice>()
-  if duty.is_moment() { return choices }  // The board can't yet tell who's on for one.
   for cast in show.casts_for(duty) {
     if cast.any(name => absent.has(name)) { continue }
     var cost = 0
@@ -112,6 +112,9 @@ type Search {
   effort_left: Int,
   undos: List<Move> = [],  // for the chain of moves so far, in which no duty moves twice
   was_cut_short: Bool = false,
+  // entrances that the chain has given for a moment's sake, and won't drop
+  ways_on: List<Int> = [],
+  troubled: Set<Int> = Set(),  // moments that have needed mending since they were last handed over
 }
 
 type Outcome = found | impossible | gave_up
@@ -158,15 +161,19 @@ fn cost_of(board: Board, move: Move) -> Int {
 // Dropping a lesser duty doesn't count toward a chain's length. There are few ways to do it, and
 // many reshuffles, which could otherwise use up the effort first. Its own pass tries it again.
 fn Search.mend(edit self, edit board: Board, max_recasts: Int) -> Bool {
-  clash = @find_clash(board) else return true
-  recasts = @undos.count(undo => board.chosen[undo.duty] is not none)
-  if recasts < max_recasts {
+  clash = @find_clash(board) else return @mend_moments(edit board, max_recasts)
+  if board.is_moment(clash.first.duty) { @troubled.extend([clash.first.duty, clash.second.duty]) }
+  if @recasts(board) < max_recasts {
     return @try_each(edit board, @remedies(board, clash), max_recasts)
   }
 
   @was_cut_short = true
   drops = [clash.first, clash.second].filter_map(call => @drop_of(board, call.duty))
   max_recasts > 0 and @try_each(edit board, drops, max_recasts)
+}
+
+fn Search.recasts(self, board: Board) -> Int {
+  @undos.count(undo => board.chosen[undo.duty] is not none)
 }
 
 fn Search.find_clash(edit self, board: Board) -> Clash? {
@@ -188,7 +195,7 @@ fn Search.remedies(edit self, board: Board, clash: Clash) -> List<Move> {
   for duty in clash.first.duty + 1..clash.second.duty {
     @effort_left -= 1
     span = board.show.duties[duty].span
-    if span.start < free_from or span.end > deadline { continue }
+    if board.is_moment(duty) or span.start < free_from or span.end > deadline { continue }
     for move in @moves_of(board, duty) {
       part = move.cast(board.choices).find(clash.performer) else continue
       if board.can_follow(clash.first, Call { duty, part }) { moves.push(move) }
@@ -216,5 +223,83 @@ fn Search.moves_of(edit self, board: Board, duty: Int) -> List<Move> {
 
 fn Search.drop_of(self, board: Board, duty: Int) -> Move? {
   :cover(rank) = @goal else return none
+  if @ways_on.has(duty) { return none }
   if Int(board.ranks[duty]) < Int(rank) { Move { duty, choice: none } } else { none }
+}
+
+// ## Moments
+
+// A moment is stranded if one of its cast isn't on for it.
+data Stranding { moment: Int, performer: Name }
+
+fn Search.find_stranding(edit self, board: Board) -> Stranding? {
+  for undo in reverse @undos {
+    moments = board.moments_near(undo)
+    @effort_left -= moments.size
+    for moment in moments {
+      if board.offstage(board.current(moment)) is some(performer) {
+        return Stranding { moment, performer }
+      }
+    }
+  }
+
+  none
+}
+
+// A stranded moment is dropped, or handed over, or its performer is brought on. One entrance may
+// strand many, so handing them over doesn't count toward a chain's length.
+fn Search.mend_moments(edit self, edit board: Board, max_recasts: Int) -> Bool {
+  Stranding { moment, performer } = @find_stranding(board) else return true
+  @troubled.add(moment)
+  if max_recasts == 0 {
+    @was_cut_short = true
+    return false
+  }
+
+  // No duty depends on a moment, so nothing else could do better than dropping it.
+  if @drop_of(board, moment) is some(drop) { return @try_each(edit board, [drop], max_recasts) }
+
+  handovers = @moves_of(board, moment)
+    .sorted_by(move => (board.offstage(move) is not none, cost_of(board, move)))
+  for handover in handovers {
+    @troubled.swap_remove(moment)
+    if @try_each(edit board, [handover], max_recasts + 1) { return true }
+
+    // If the chain failed without this moment being in its way, it would fail whoever did it.
+    if not @troubled.has(moment) { return false }
+  }
+
+  @bring_on(edit board, performer, moment, max_recasts)
+}
+
+// Tries the performer's own entrances first, and then open ones, which disturb nobody.
+fn Search.bring_on(
+  edit self,
+  edit board: Board,
+  performer: Name,
+  moment: Int,
+  max_recasts: Int,
+) -> Bool {
+  if @recasts(board) >= max_recasts {
+    @was_cut_short = true
+    return false
+  }
+
+  @effort_left -= board.entrances_around[moment].size
+  entrances = board.entrances_around[moment].sorted_by(
+    at => (not board.show.duties[at].usual_cast.has(performer), board.chosen[at] is not none)
+  )
+  for entrance in entrances {
+    if @effort_left <= 0 {
+      @was_cut_short = true
+      return false
+    }
+
+    moves = @moves_of(board, entrance).filter(move => move.cast(board.choices).has(performer))
+    @ways_on.push(entrance)
+    if @try_each(edit board, moves, max_recasts) { return true }
+    _ = @ways_on.pop()
+  }
+
+  false
 }

@@ -1,5 +1,5 @@
 import random
-import ./helpers { company, company_with, pick, random_duties, send, send_all }
+import ./helpers { company, company_with, pick, random_show, send, send_all }
 import ./safety
 
 // Returns the proposal as "duty=performer lift=base+flyer".
@@ -69,7 +69,7 @@ fn all_safe_plans(show: Show, absent: Set<Name>) -> List<Plan> {
     for second in company { casts.push([first, second]) }
   }
 
-  for duty in show.duties {
+  for duty in show.duties.filter(duty => not duty.is_moment()) {
     without = copy plans
     for cast in casts {
       if safety.passes(show, absent, with_cast(Plan {}, duty, cast)) {
@@ -78,7 +78,15 @@ fn all_safe_plans(show: Show, absent: Set<Name>) -> List<Plan> {
     }
   }
 
-  plans.filter(plan => safety.passes(show, absent, plan))
+  plans.retain(plan => safety.passes(show, absent, plan))
+
+  // A safe plan is still safe without one of its moments, so they can be added one by one.
+  for moment in show.duties.filter(duty => duty.is_moment()) {
+    extended = plans.flat_map(plan => casts.map(cast => with_cast(plan, moment, cast)))
+    plans.append(extended.filter(plan => safety.passes(show, absent, plan)))
+  }
+
+  plans
 }
 
 fn with_cast(take plan: Plan, duty: Duty, cast: List<Name>) -> Plan {
@@ -96,7 +104,9 @@ fn expect_no_better_plan(tonight: Show, plan: Plan, rivals: [Plan]) {
 
 test "a duty is left open only if covering it would cost one that matters as much" (seed: u32) {
   var rng = random.new(seed), earlier = Plan {}
-  tonight = company_with(random_duties(edit rng, 5)).book.show()
+  has_moments = each(false, true)
+  tonight =
+    company_with(random_show(edit rng, if has_moments { 7 } else { 5 }, has_moments)).book.show()
   for _ in 0..3 {
     absent = Set.of(company.filter(_ => rng.below(4) == 0))
     Split { plan, gave_up_on } = propose(tonight, absent, earlier, Map())
@@ -116,14 +126,16 @@ fn keeps_to(plan: Plan, rulings: Map<Name, Ruling>) -> Bool {
 test "GIVE is accepted just when a safe plan allows it, and rulings cost no more than they must" (
   seed: u32,
 ) {
-  check_random_rulings(seed)
+  check_random_rulings(seed, has_moments: each(false, true))
 }
 
-test "so it is on the rare evening when a CUT breaks a GIVE" { check_random_rulings(427341055) }
+test "so it is on the rare evening when a CUT breaks a GIVE" {
+  check_random_rulings(427341055, has_moments: false)
+}
 
-fn check_random_rulings(seed: u32) {
+fn check_random_rulings(seed: u32, has_moments: Bool) {
   var rng = random.new(seed)
-  var state = company_with(random_duties(edit rng, 5))
+  var state = company_with(random_show(edit rng, if has_moments { 7 } else { 5 }, has_moments))
   send_all(edit state, "OUT {pick(edit rng, "ann bea cal sam")}\nPROPOSE")
   tonight = state.book.show()
   safe_plans = all_safe_plans(tonight, state.night.absent)
@@ -140,7 +152,7 @@ fn check_random_rulings(seed: u32) {
       expect response.starts_with("ERR") != safe_plans.any(plan => keeps_to(plan, asked))
     }
 
-    // A CUT can take away the only way from one given duty to another.
+    // A CUT can take away the only way from one given duty to another, or onto the stage.
     if not safe_plans.any(plan => keeps_to(plan, state.night.rulings)) {
       expect state.night.rulings[duty.name] is :cut
       expect send(edit state, "REVIEW ball").contains("which no longer works")
@@ -155,7 +167,7 @@ fn check_random_rulings(seed: u32) {
 
 test "when everyone is back, so is the usual show, if it's safe" (seed: u32) {
   var rng = random.new(seed)
-  tonight = company_with(random_duties(edit rng, 4)).book.show()
+  tonight = company_with(random_show(edit rng, 4, each(false, true))).book.show()
   usual = Plan { casts: Map.of(tonight.duties, duty => (duty.name, duty.usual_cast)) }
   if not safety.passes(tonight, Set(), usual) { return }
   for name in company {
@@ -166,7 +178,7 @@ test "when everyone is back, so is the usual show, if it's safe" (seed: u32) {
 
 test "a search that's stopped at any point leaves a safe plan" (seed: u32, effort: u8) {
   var rng = random.new(seed)
-  tonight = company_with(random_duties(edit rng, 12)).book.show()
+  tonight = company_with(random_show(edit rng, 12, each(false, true))).book.show()
   absent = Set.of([company[0]])
   expect safety.passes(
     tonight,
@@ -192,4 +204,67 @@ test "a long essential duty displaces many optional ones, without trying every r
   }
 
   expect split(script, ["ann"]).contains("waltz=")
+}
+
+test "a moment goes to someone who's on, or else someone is brought on, in a spot that's open" {
+  script = """
+    ENTRANCE one ball 0:00-1:00 optional bea coat left left
+    ENTRANCE two ball 0:00-1:00 optional ann coat left left
+    PROP tray ball 0:20-0:30 optional sam coat left left
+    MOMENT LINE toast ball 0:10-0:20 essential ann
+    KNOWS sam TRACK ann
+    KNOWS sam TRACK bea
+    """
+  expect split(script, []) == "one=bea two=ann toast=ann tray=sam"
+  expect split("{script}\nKNOWS bea DUTY toast", ["ann"]) == "one=bea toast=bea tray=sam"
+  expect split(script, ["ann"]) == "one=bea two=sam toast=sam"
+  expect split("{script}\nKNOWS bea DUTY two", ["ann"]) == "one=bea two=sam toast=sam"
+}
+
+test "an optional entrance isn't dropped from under an essential moment" {
+  script = """
+    ENTRANCE guest ball 0:00-1:00 optional bea coat left left
+    MOMENT LINE toast ball 0:10-0:20 essential bea
+    PROP tray ball 0:30-0:40 essential ann coat left left
+    KNOWS bea DUTY tray
+    KNOWS sam DUTY guest
+    """
+  expect split(script, ["ann"]) == "guest=bea toast=bea"
+  expect split("{script}\nKNOWS sam DUTY toast", ["ann"]) == "guest=sam toast=sam tray=bea"
+}
+
+// Only bea can cover for ann, and her own number has 40 essential lines. Anyone else can say all
+// but the last.
+fn busy_number() -> Text {
+  var script = """
+    PERFORMER dan
+    PERFORMER eve
+    PROP tray ball 0:00-0:10 essential ann coat left left
+    KNOWS bea DUTY tray
+
+    """
+  for name in ["bea", "cal", "dan", "eve"] {
+    script.add("ENTRANCE jig-{name} ball 0:00-50:00 essential {name} coat left left\n")
+  }
+
+  script.add("KNOWS sam DUTY jig-bea\n")
+  for minute in 1..=40 {
+    script.add("MOMENT LINE m{minute} ball {minute}:00-{minute}:30 essential bea\n")
+    if minute == 40 { break }
+    for name in ["cal", "dan", "eve", "sam"] { script.add("KNOWS {name} DUTY m{minute}\n") }
+  }
+
+  script
+}
+
+test "an entrance changes hands with many moments, without trying every way to share them out" {
+  var state = company_with("{busy_number()}OUT ann")
+  expect send(edit state, "PROPOSE").ends_with("1 UNCOVERED")
+  expect state.night.split.gave_up_on.is_empty()
+
+  expect send(edit state, "KNOWS cal DUTY m40") == "OK"
+  expect send(edit state, "PROPOSE").starts_with("  ball (The Ball): 3 as usual, 42 recast\n")
+
+  expect send(edit state, "IN ann") == "OK out: nobody"
+  expect send(edit state, "PROPOSE").starts_with("  ball (The Ball): 45 as usual\n")
 }

@@ -1,4 +1,4 @@
-// Describes what a performer has to do between one duty and their next.
+// Describes what a performer has to do between one duty and their next, leaving out moments.
 import ./show { Duty, Name, Plan, Show, Staging, clock }
 
 // One performer's part in one duty.
@@ -7,15 +7,19 @@ data Appearance { duty: read Duty, position: Int }
 fn Appearance.staging(self) -> read Staging { @duty.stagings[@position] }
 
 fn appearance_in(plan: Plan, duty: Duty, performer: Name) -> Appearance? {
-  Appearance { duty, position: try plan.cast(duty).find(performer) }
+  Appearance { duty, position: try plan.coming_on(duty).find(performer) }
 }
 
 fn first_appearance(plan: Plan, duties: [Duty], performer: Name) -> Appearance? {
-  appearance_in(plan, try duties.first_where(duty => plan.cast(duty).has(performer)), performer)
+  appearance_in(
+    plan,
+    try duties.first_where(duty => plan.coming_on(duty).has(performer)),
+    performer,
+  )
 }
 
 fn last_appearance(plan: Plan, duties: [Duty], performer: Name) -> Appearance? {
-  appearance_in(plan, try duties.last_where(duty => plan.cast(duty).has(performer)), performer)
+  appearance_in(plan, try duties.last_where(duty => plan.coming_on(duty).has(performer)), performer)
 }
 
 // Whether a performer has to change or cross before a duty, in a way that they usually don't.
@@ -32,9 +36,9 @@ pub spec fn is_new(show: Show, usual: Plan, plan: Plan, at: Int, performer: Name
 // A performer's positions in the casts of two duties, if they go straight from one to the other.
 spec fn route(show: Show, plan: Plan, from: Int, to: Int, performer: Name) -> (Int, Int)? {
   if not (0 <= from < to < show.duties.size) { return none }
-  if any k in from + 1..to { plan.cast(show.duties[k]).has(performer) } { return none }
-  leaving = try plan.cast(show.duties[from]).find_where(name => name == performer)
-  entering = try plan.cast(show.duties[to]).find_where(name => name == performer)
+  if any k in from + 1..to { plan.coming_on(show.duties[k]).has(performer) } { return none }
+  leaving = try plan.coming_on(show.duties[from]).find_where(name => name == performer)
+  entering = try plan.coming_on(show.duties[to]).find_where(name => name == performer)
   (leaving, entering)
 }
 
