@@ -158,9 +158,23 @@ pub fn Night.give(edit self, show: Show, duty: Duty, cast: Cast) {
   promised = @rulings.keys().filter(name => @split.plan.casts.has(name)) + [duty.name]
   @rulings[duty.name] = :give(cast)
   @propose(show)
+  if duty.is_moment() and not @split.plan.casts.has(duty.name) and not @is_taken(show, duty, cast) {
+    fail Refusal(:unsafe, "no way was found to get {cast.join(" and ")} on for {duty.name}")
+  }
+
   if not promised.all(name => @split.plan.casts.has(name)) {
     fail Refusal(:unsafe, "no way was found to fit that in with an earlier GIVE")
   }
+}
+
+// Whether one of a cast has been given another moment at the same time. Nothing else but being off
+// stage can keep them from one.
+fn Night.is_taken(self, show: Show, moment: Duty, cast: Cast) -> Bool {
+  show.duties.any(
+    other => other.competes_with(moment)
+      and @rulings.has(other.name)
+      and @split.plan.cast(other).any(name => cast.has(name))
+  )
 }
 
 pub fn Night.cut(edit self, show: Show, duty: Duty) {

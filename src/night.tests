@@ -243,3 +243,103 @@ test "a newcomer isn't shown the sheet of someone who left with the same name" {
     """
   expect send(edit state, "STATUS").contains("published: 1 (ON HOLD), with sheets for cal\n")
 }
+
+// ## Moments
+
+fn waltz() -> State {
+  company_with("""
+    ENTRANCE waltz-1 ball 1:00-3:00 essential ann gown left left
+    ENTRANCE waltz-2 ball 1:00-3:00 optional bea coat left left
+    MOMENT LINE toast ball 1:10-1:20 essential ann
+    MOMENT PROP cup ball 1:15-1:25 optional bea
+    MOMENT LIFT swan ball 2:00-2:10 optional bea ann
+    PROP tray ball 4:30-4:40 optional bea coat right right
+    KNOWS sam TRACK bea
+    KNOWS cal DUTY cup
+    KNOWS ann DUTY cup
+    KNOWS bea DUTY toast
+    CLEAR swan bea ann
+    CLEAR swan sam ann
+    CLEAR swan cal ann
+    PROPOSE
+    """)
+}
+
+test "a review says which entrance each moment is done from" {
+  var state = waltz()
+  send_all(edit state, "OUT bea\nPROPOSE\nCUT cup")
+  expect send(edit state, "REVIEW ball") == """
+      as usual  1:00-3:00 entrance waltz-1: ann
+      recast    1:00-3:00 entrance waltz-2: bea -> sam
+      as usual  1:10-1:20 line toast: ann
+                  ann: during waltz-1
+      cut       1:15-1:25 prop cup: bea
+      recast    2:00-2:10 lift swan: bea lifting ann -> sam lifting ann
+                  sam: during waltz-2
+                  ann: during waltz-1
+      recast    4:30-4:40 prop tray: bea -> sam
+                  sam: after waltz-2, cross left to right (takes 0:40 of 1:30)
+    OK proposal 3: ready
+    """
+}
+
+test "WHO says who isn't on for a moment, and who has another then" {
+  var state = waltz()
+  expect send(edit state, "WHO cup") == """
+      ann: is doing toast
+      bea
+      cal: isn't on then
+      sam: isn't on then
+    OK proposal 1: ready
+    """
+  expect send(edit state, "WHO swan").contains("  sam lifting ann: sam isn't on then\n")
+  expect send(edit state, "WHO waltz-2") == "  bea\n  sam\nOK proposal 1: ready"
+
+  send_all(edit state, "RETIME cup {each("1:00-1:10", "1:20-1:25")}\nPROPOSE")
+  expect send(edit state, "WHO cup").starts_with("  ann\n")
+}
+
+test "GIVE of a moment brings someone on, and UNDO puts the entrance back" {
+  var state = waltz()
+  expect send(edit state, "GIVE cup sam") == """
+      recast    1:00-3:00 entrance waltz-2: bea -> sam
+      recast    1:15-1:25 prop cup: bea -> sam (given)
+      recast    2:00-2:10 lift swan: bea lifting ann -> sam lifting ann
+    OK proposal 2: ready
+    """
+  send_all(edit state, "UNDO cup")
+  expect send(edit state, "REVIEW").starts_with("  ball (The Ball): 6 as usual\n")
+}
+
+test "a GIVE of a moment that's refused says why" {
+  var state = waltz()
+  send_all(edit state, "GIVE toast ann\nGIVE waltz-2 bea")
+  for (line, refusal) in [
+    ("GIVE toast sam", "sam doesn't know toast"),
+    ("GIVE cup cal", "no way was found to get cal on for cup"),
+    ("GIVE cup sam", "no way was found to get sam on for cup"),
+    ("GIVE swan cal ann", "no way was found to get cal and ann on for swan"),
+    ("GIVE cup ann", "no way was found to fit that in with an earlier GIVE"),
+  ] {
+    expect send(edit state, line) == "ERR unsafe {refusal}"
+  }
+}
+
+test "cutting an entrance passes its moments on or leaves them open, and cuts none of them" {
+  var state = waltz()
+  send_all(edit state, "RETIME cup 1:20-1:25\nPROPOSE")
+  expect send(edit state, "CUT waltz-2") == """
+      cut       1:00-3:00 entrance waltz-2: bea
+      recast    1:20-1:25 prop cup: bea -> ann
+      TO CUT    2:00-2:10 lift swan: bea lifting ann
+    OK proposal 3: 1 TO CUT
+    """
+  expect send(edit state, "PUBLISH 3") == "ERR unapproved CUT or GIVE swan"
+}
+
+test "a moment that was given is left open when its performer's only way on is cut" {
+  var state = waltz()
+  send_all(edit state, "GIVE toast bea")
+  expect send(edit state, "CUT waltz-2")
+    .contains("UNCOVERED 1:10-1:20 line toast: ann (given to bea, which no longer works)")
+}

@@ -15,7 +15,8 @@ pub fn overview(show: Show, night: Night) -> Reply {
   Reply { lines, summary: verdict(show, night) }
 }
 
-// A line for each duty, and under it any change or crossing before it that's new tonight.
+// A line for each duty, and under it any change or crossing before it that's new tonight, or for a
+// moment, the entrance that it's done from.
 pub fn scene(show: Show, night: Night, name: Name) -> Reply {
   if not show.scenes.has(name) { fail reply.missing("scene", name) }
   night.check_proposal_is_current()
@@ -25,9 +26,13 @@ pub fn scene(show: Show, night: Night, name: Name) -> Reply {
     if duty.scene != name { continue }
     lines.push(duty_line(night, duty))
     for performer in night.split.plan.cast(duty) {
-      turnaround =
+      detail = if duty.is_moment() {
+        show.during(night.split.plan, duty, performer)
+      } else {
         turnarounds.unfamiliar(show, usual, night.split.plan, at, performer) else continue
-      lines.push("{margin("")}  {performer}: {turnaround}")
+      }
+
+      lines.push("{margin("")}  {performer}: {detail}")
     }
   }
 
@@ -60,12 +65,25 @@ fn obstacles(show: Show, night: Night, at: Int, cast: [Name]) -> List<Text> {
     if night.absent.has(performer) {
       reasons.push("{subject}is out")
     } else if night.is_proposal_current {
-      reason = turnarounds.obstacle(show, night.split.plan, at, position, performer) else continue
+      reason = obstacle(show, night.split.plan, at, position, performer) else continue
       reasons.push("{subject}{reason}")
     }
   }
 
   reasons
+}
+
+fn obstacle(show: Show, plan: Plan, at: Int, position: Int, performer: Name) -> Text? {
+  duty = show.duties[at]
+  if not duty.is_moment() {
+    return turnarounds.obstacle(show, plan, at, position, performer)
+  }
+
+  if show.entrance_for(plan, duty, performer) is none { return "isn't on then" }
+  other = try show.duties.first_where(
+    other => other.competes_with(duty) and plan.cast(other).has(performer)
+  )
+  "is doing {other.name}"
 }
 
 fn verdict(show: Show, night: Night) -> Text {

@@ -70,6 +70,15 @@ pub fn Duty.surrounds(self, other: Duty) -> Bool {
     and @scene == other.scene
 }
 
+// Whether these are two moments that one person couldn't both do.
+pub fn Duty.competes_with(self, other: Duty) -> Bool {
+  @span.start < other.span.end
+    and other.span.start < @span.end
+    and @is_moment()
+    and other.is_moment()
+    and @name != other.name
+}
+
 pub data Show {
   performers: Map<Name, Performer>,
   costumes: Map<Name, Costume>,
