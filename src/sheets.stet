@@ -1,5 +1,5 @@
 // Writes the personal sheets, each of which says how one performer's show differs from usual.
-import ./show { Duty, Name, Plan, Show, cast_text }
+import ./show { Duty, Name, Plan, Show, cast_text, is_inside }
 import ./turnarounds
 
 // A sheet is saved as its words, so a later edit to the book can't alter what was published.
@@ -27,7 +27,7 @@ spec fn lists_changes(
   if count > show.duties.size { return false }
   has_each_duty = every at in 0..count {
     duty = show.duties[at]
-    if is_change(duty, plan.cast(duty), performer) {
+    if is_change(show, plan, duty, performer) {
       change_to(show, plan, duty, performer) is some(line) and lines.has(line)
     }
   }
@@ -49,9 +49,16 @@ spec fn lists_changes(
   has_each_duty and has_each_turnaround and has_nothing_else
 }
 
-// A duty that's recast or cut changes the show of everyone who does it, tonight or usually.
-spec fn is_change(duty: Duty, cast: [Name], performer: Name) -> Bool {
-  cast != duty.usual_cast and (cast.has(performer) or duty.usual_cast.has(performer))
+// A duty that's recast or cut changes the show of everyone who does it, tonight or usually. So
+// does a moment, for someone who does it from an entrance that isn't usually theirs.
+spec fn is_change(show: Show, plan: Plan, duty: Duty, performer: Name) -> Bool {
+  cast = plan.cast(duty)
+  if cast != duty.usual_cast { return cast.has(performer) or duty.usual_cast.has(performer) }
+  cast.has(performer) and any entrance in show.duties {
+    is_inside(duty, entrance)
+      and plan.cast(entrance).has(performer)
+      and not entrance.usual_cast.has(performer)
+  }
 }
 
 // ## Writing them
@@ -100,7 +107,7 @@ fn turnaround_before(show: Show, usual: Plan, plan: Plan, at: Int, performer: Na
 }
 
 fn change_to(show: Show, plan: Plan, duty: Duty, performer: Name) -> Text? {
-  claim (result is not none) == is_change(duty, plan.cast(duty), performer)
+  claim (result is not none) == is_change(show, plan, duty, performer)
 
   // The line is about this duty, and gives the directions for the performer's own part in it.
   claim if result is some(line) {
@@ -116,7 +123,12 @@ fn change_to(show: Show, plan: Plan, duty: Duty, performer: Name) -> Text? {
   }
 
   cast = plan.cast(duty)
-  if cast == duty.usual_cast { return none }
+  if cast == duty.usual_cast {
+    position = try cast.find(performer)
+    if not has_new_entrance(show, plan, duty, performer) { return none }
+    return "KEEP    {show.directions(plan, duty, position)}"
+  }
+
   position = cast.find(performer) else {
     if not duty.usual_cast.has(performer) { return none }
     reason = if cast.is_empty() { "it's cut" } else { "it goes to {cast_text(cast)}" }
@@ -125,4 +137,13 @@ fn change_to(show: Show, plan: Plan, duty: Duty, performer: Name) -> Text? {
 
   label = if duty.usual_cast[position] == performer { "PARTNER" } else { "COVER  " }
   "{label} {show.directions(plan, duty, position)}"
+}
+
+fn has_new_entrance(show: Show, plan: Plan, duty: Duty, performer: Name) -> Bool {
+  duty.is_moment()
+    and show.duties.any(
+      entrance => entrance.surrounds(duty)
+        and plan.cast(entrance).has(performer)
+        and not entrance.usual_cast.has(performer)
+    )
 }

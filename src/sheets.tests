@@ -1,5 +1,5 @@
 import random
-import ./helpers { company, company_with, pick, random_duties, send, send_all }
+import ./helpers { company, company_with, pick, random_show, send, send_all }
 import ./safety
 import ./state { State }
 
@@ -54,7 +54,7 @@ test "whatever the captain does, a cast who follow their sheets give a safe, who
   seed: u32,
 ) {
   var rng = random.new(seed)
-  var state = company_with(random_duties(edit rng, duty_count))
+  var state = company_with(random_show(edit rng, duty_count, has_moments: each(false, true)))
   for _ in 0..12 {
     _ = send(edit state, random_command(edit rng))
     send_all(edit state, "PROPOSE")
@@ -73,6 +73,28 @@ test "whatever the captain does, a cast who follow their sheets give a safe, who
     expect plan == proposed
     expect safety.passes(tonight, state.night.absent, plan)
   }
+}
+
+test "KEEP is only for the one of a pair who comes to their lift from a new entrance" {
+  var state = company_with("""
+    ENTRANCE waltz-1 ball 1:00-3:00 essential ann gown left left
+    ENTRANCE waltz-2 ball 1:00-3:00 optional bea coat left left
+    ENTRANCE waltz-3 ball 1:00-3:00 essential cal coat left left
+    MOMENT LIFT swan ball 2:00-2:10 essential cal bea On the last bar
+    KNOWS bea TRACK ann
+    CLEAR swan cal bea
+    OUT ann
+    PROPOSE
+    CUT waltz-2
+    PUBLISH 2
+    """)
+  expect send(edit state, "SHEET bea") == """
+      COVER   1:00-3:00 entrance waltz-1 (ball) for ann, left to left in gown
+      SKIP    1:00-3:00 entrance waltz-2 (ball): it's cut
+      KEEP    2:00-2:10 lift swan (ball), lifted by cal, during waltz-1: On the last bar
+    OK bea, first-night: plan 2
+    """
+  expect send(edit state, "SHEET cal").starts_with("  Your track is as usual.\n")
 }
 
 test "someone who loses a duty is told of the crossing that it leaves them" {
@@ -107,15 +129,29 @@ fn expected_sheet(tonight: Show, plan: Plan, performer: Name) -> List<Text> {
     heading =
       "{minutes(duty.span.start)}-{minutes(duty.span.end)} {duty.kind.name} {duty.name} (ball)"
     if cast.find(performer) is some(position) {
-      part = duty.stagings[position]
-      if latest is some((earlier, earlier_position))
-          and (latest != usual_latest or tracks[position] != performer) {
-        lines.append(
-          expected_between(tonight, tonight.duties[earlier], earlier_position, duty, part)
-        )
+      var setting = "", is_changed = cast != tracks
+      if duty.stagings.get(position) is some(part) {
+        if latest is some((earlier, earlier_position))
+            and (latest != usual_latest or tracks[position] != performer) {
+          lines.append(
+            expected_between(tonight, tonight.duties[earlier], earlier_position, duty, part)
+          )
+        }
+
+        setting = "{part.from} to {part.to} in {part.costume}"
+        latest = (at, position)
+      } else {
+        // A moment is done from whatever the performer last came on for.
+        (entered, _) = latest else panic("{performer} isn't on for {duty.name}")
+        entrance = tonight.duties[entered]
+        expect entrance.kind is :entrance and entrance.span.end >= duty.span.end
+        setting = "during {entrance.name}"
+        if entrance.usual_cast[0] != performer { is_changed = true }
       }
 
-      opening = if tracks[position] == performer {
+      opening = if cast == tracks {
+        "KEEP    {heading}"
+      } else if tracks[position] == performer {
         "PARTNER {heading}"
       } else {
         "COVER   {heading} for {tracks[position]}"
@@ -127,17 +163,15 @@ fn expected_sheet(tonight: Show, plan: Plan, performer: Name) -> List<Text> {
         else => ", lifted by {cast[0]}"
       }
 
-      if cast != tracks {
-        lines.push("{opening}{partner}, {part.from} to {part.to} in {part.costume}")
-      }
-
-      latest = (at, position)
+      if is_changed { lines.push("{opening}{partner}, {setting}") }
     } else if tracks.has(performer) {
       reason = if cast.is_empty() { "it's cut" } else { "it goes to {cast.join(" lifting ")}" }
       lines.push("SKIP    {heading}: {reason}")
     }
 
-    if tracks.find(performer) is some(position) { usual_latest = (at, position) }
+    if duty.stagings.size > 0 and tracks.find(performer) is some(position) {
+      usual_latest = (at, position)
+    }
   }
 
   if lines.is_empty() { ["Your track is as usual."] } else { lines }
@@ -205,7 +239,7 @@ test "after every command, each sheet is on hold or is word for word the publish
   seed: u32,
 ) {
   var rng = random.new(seed), published: Plan? = none
-  var state = company_with(random_duties(edit rng, duty_count))
+  var state = company_with(random_show(edit rng, duty_count, has_moments: each(false, true)))
   for _ in 0..24 {
     line = random_step(edit rng, state)
     if send(edit state, line).starts_with("ERR") { continue }
