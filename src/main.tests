@@ -316,3 +316,132 @@ test "whatever fails, publishing happens whole or not at all, and once confirmed
     expect sheet == first_sheet or (sheet == no_sheet and not response.starts_with("OK"))
   })
 }
+
+// ## Moments in the demo show
+
+const demo: Str = embed "../demo/harbor-lights.txt"
+
+// Sends lines that all have to be accepted, and returns the last one's reply.
+fn ask(script: Str) -> Text {
+  var response = ""
+  for line in script.lines() {
+    response = send("desk", line)
+    expect not response.contains("ERR ")
+  }
+
+  response
+}
+
+fn publish_latest() -> Text {
+  (_, some(verdict)) = ask("REVIEW").cut_text("OK proposal ") else panic("there's no proposal")
+  send("desk", "PUBLISH {verdict.cut(':').0}")
+}
+
+fn enter_moments() {
+  expect not send("desk", demo).contains("ERR ")
+  overview = ask("""
+    MOMENT LINE toast tavern 6:10-6:15 essential dev Raise the mug
+    MOMENT LIFT jig tavern 7:00-7:10 optional dev cleo
+    KNOWS eli DUTY toast
+    CLEAR jig dev cleo
+    CLEAR jig eli cleo
+    PROPOSE
+    """)
+  expect overview.contains("tavern (The Rusty Anchor): 9 as usual\n")
+    and overview.ends_with("ready")
+  expect ask("TRACK dev")
+    .contains("  6:10-6:15 line toast (tavern), during hornpipe-2: Raise the mug\n")
+  expect send("desk", "MOMENT ENTRANCE x tavern 6:00-6:05 optional dev").starts_with("ERR usage")
+  expect send("desk", "MOMENT PROP barrel tavern 6:00-6:05 optional dev").starts_with("ERR exists")
+}
+
+fn pass_moments_to_a_dancer_who_is_on() {
+  review = ask("OUT dev\nPROPOSE\nCUT hornpipe-2\nREVIEW tavern")
+  expect review.contains("""
+      recast    6:10-6:15 line toast: dev -> eli
+                  eli: during hornpipe-1
+
+    """)
+  expect ask("WHO toast").starts_with("  dev: is out\n  eli\n  sam: isn't on then\nOK")
+  expect send("desk", "GIVE toast sam") == "ERR unsafe no way was found to get sam on for toast"
+  expect ask("REVIEW tavern") == review
+}
+
+fn publish_moments_and_restart() {
+  _ = ask("CUT table-toss")
+  expect publish_latest().starts_with("OK")
+  power_loss()
+  start([])
+  scenarios.close("desk")
+  open_console("desk")
+  expect ask("SHEET eli").contains("""
+      COVER   6:10-6:15 line toast (tavern) for dev, during hornpipe-1: Raise the mug
+      COVER   7:00-7:10 lift jig (tavern) for dev, lifting cleo, during hornpipe-1
+
+    """)
+  expect ask("SHEET cleo")
+    .starts_with("  PARTNER 7:00-7:10 lift jig (tavern), lifted by eli, during hornpipe-3\nOK")
+}
+
+fn expect_sam_has_the_toast() {
+  review = ask("REVIEW tavern")
+  expect review.contains("hornpipe-2: dev -> sam\n") and review.contains("toast: dev -> sam\n")
+  expect review.contains("TO CUT    5:00-5:30 prop tankards") and not review.contains("UNCOVERED")
+}
+
+fn bring_the_swing_on() {
+  _ = ask("FORGETS eli DUTY toast\nNIGHT saturday\nOUT ana bex dev\nPROPOSE")
+  expect_sam_has_the_toast()
+
+  expect ask("CUT hornpipe-2").contains("UNCOVERED 6:10-6:15 line toast")
+  expect publish_latest() == "ERR essential nobody covers toast"
+  _ = ask("UNDO hornpipe-2")
+  expect_sam_has_the_toast()
+}
+
+fn keep_a_moment_from_a_new_entrance() {
+  _ = ask("""
+    MOMENT PROP basket quay 0:00-0:10 essential cleo
+    NIGHT sunday
+    OUT ana
+    PROPOSE
+    GIVE fishwife-1 cleo
+    CUT fishwife-3
+    """)
+  expect publish_latest().starts_with("OK")
+  expect ask("SHEET cleo").starts_with("""
+      COVER   0:00-2:00 entrance fishwife-1 (quay) for ana, left to left in oilskin: Lead the basket line
+      SKIP    0:00-2:00 entrance fishwife-3 (quay): it's cut
+      KEEP    0:00-0:10 prop basket (quay), during fishwife-1
+      BETWEEN after fishwife-1, change oilskin to sailor and cross left to right (takes 1:25 of 3:40)
+
+    """)
+}
+
+fn time_a_moment_to_the_second() {
+  overview = ask("NIGHT monday\nMOMENT LINE hush tavern 7:10-7:30 optional cleo\nPROPOSE")
+  expect overview.ends_with("ready") and not overview.contains("recast")
+
+  expect ask("RETIME hush 7:10-7:31\nPROPOSE\nREVIEW tavern")
+    .contains("TO CUT    7:10-7:31 line hush")
+  expect ask("TRACK cleo").contains("  7:10-7:31 line hush (tavern), during nothing\n")
+
+  review = ask("RETIME hush 7:09-7:30\nPROPOSE\nGIVE hush cleo\nREVIEW tavern")
+  expect review.contains("as usual  7:09-7:30 line hush: cleo (given)\n")
+  expect review.contains("TO CUT    7:00-7:10 lift jig")
+  expect ask("WHO jig").starts_with(
+    "  dev lifting cleo: cleo is doing hush\n  eli lifting cleo: cleo is doing hush\nOK"
+  )
+}
+
+test "moments are entered, covered, published and retimed over four nights" {
+  with_server(() => {
+    open_console("desk")
+    enter_moments()
+    pass_moments_to_a_dancer_who_is_on()
+    publish_moments_and_restart()
+    bring_the_swing_on()
+    keep_a_moment_from_a_new_entrance()
+    time_a_moment_to_the_second()
+  })
+}
