@@ -21,7 +21,7 @@ pub data Split {
 
 // A search either covers a duty by any moves, or returns one to its usual cast by moves that all do
 // the same.
-type Goal = cover(Rank) | restore
+type Goal = cover(Rank) | restore(moments: Bool)
 
 pub fn propose(
   show: Show,
@@ -39,13 +39,13 @@ pub fn propose(
   ranks = show.duties.map(duty => rank_of(duty, rulings.get(duty.name)))
   var board = Board(show, choices, ranks, earlier), gave_up_on = Set<Name>()
 
-  _ = run_pass(edit board, :restore, effort)
+  restore(edit board, effort)
   for rank in reverse Rank.all {
     gave_up_on.extend(run_pass(edit board, :cover(rank), effort))
   }
 
   // A later move may have made an earlier one unnecessary.
-  _ = run_pass(edit board, :restore, effort)
+  restore(edit board, effort)
 
   plan = board.plan()
   gave_up_on.retain(name => not plan.casts.has(name))
@@ -83,6 +83,11 @@ fn choices_for(show: Show, absent: Set<Name>, spares: Set<Name>, duty: Duty) -> 
   choices
 }
 
+// An entrance takes its moments back with it, so it needs their shares of the effort too.
+fn restore(edit board: Board, effort: Int) {
+  for moments in [false, true] { _ = run_pass(edit board, :restore(moments), effort) }
+}
+
 // Searches for each duty that the goal applies to, and returns those that it gave up on. Each gets
 // an even share of the effort that's left, so a hopeless one can't starve the rest.
 fn run_pass(edit board: Board, goal: Goal, effort: Int) -> List<Name> {
@@ -102,7 +107,8 @@ fn run_pass(edit board: Board, goal: Goal, effort: Int) -> List<Name> {
 fn is_wanted(board: Board, goal: Goal, duty: Int) -> Bool {
   match goal {
     :cover(rank) => board.ranks[duty] == rank and board.chosen[duty] is none
-    :restore => board.choices[duty].find_where(choice => choice.cost == 0) is some(usual)
+    :restore(moments) => board.is_moment(duty) == moments
+      and board.choices[duty].find_where(choice => choice.cost == 0) is some(usual)
       and board.chosen[duty] != usual
   }
 }

@@ -268,3 +268,10 @@ test "an entrance changes hands with many moments, without trying every way to s
   expect send(edit state, "IN ann") == "OK out: nobody"
   expect send(edit state, "PROPOSE").starts_with("  ball (The Ball): 45 as usual\n")
 }
+
+test "an entrance goes back with all of its moments, though each has a small share of the effort" {
+  tonight = company_with("{busy_number()}KNOWS sam DUTY m40").book.show()
+  earlier = propose(tonight, Set.of(["bea"]), Plan {}, Map()).plan
+  expect earlier.casts["m40"] == ["sam"]
+  expect propose(tonight, Set(), earlier, Map(), effort: 20_000).plan == tonight.usual_plan()
+}
