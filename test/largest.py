@@ -18,13 +18,18 @@ def clock(seconds):
     return f"{seconds // 60}:{seconds % 60:02}"
 
 
-def book(rng, lifts):
-    """Everyone is on in every scene and knows every track, so the search has the most to try."""
+def company():
+    """Everyone knows every track, so the search has the most to try."""
     for one in range(PERFORMERS):
         yield f"PERFORMER {performer(one)}"
     for one in range(PERFORMERS):
         for other in range(PERFORMERS):
             yield f"KNOWS {performer(one)} TRACK {performer(other)}"
+
+
+def book(rng, lifts):
+    """Everyone is on in every scene."""
+    yield from company()
     for place in range(50):
         yield f"PLACE w{place}"
         for other in range(place):
@@ -48,22 +53,7 @@ def book(rng, lifts):
                 yield f"CLEAR d{duty} {' '.join(map(performer, rng.sample(range(PERFORMERS), 2)))}"
 
 
-def evening(stream, lifts):
-    slowest = {}
-
-    def send(line):
-        began = time.monotonic()
-        stream.write(line + "\n")
-        stream.flush()
-        lines = [stream.readline()]
-        while lines[-1].startswith(" "):
-            lines.append(stream.readline())
-        assert lines[-1].startswith("OK"), (line, lines[-1])
-        verb = line.split()[0]
-        slowest[verb] = max(slowest.get(verb, 0), round(time.monotonic() - began, 3))
-        return lines
-
-    send(f"LOGIN {TOKEN}")
+def evening(send, lifts):
     for line in book(random.Random(1), lifts):
         send(line)
     assert send("PROPOSE")[-1] == "OK proposal 1: ready\n"
@@ -87,19 +77,43 @@ def evening(stream, lifts):
     for one in range(PERFORMERS):
         send(f"SHEET {performer(one)}")
     send("NIGHT next")
+
+
+def converse(stream, script):
+    slowest = {}
+
+    def send(line):
+        began = time.monotonic()
+        stream.write(line + "\n")
+        stream.flush()
+        lines = [stream.readline()]
+        while lines[-1].startswith(" "):
+            lines.append(stream.readline())
+        assert lines[-1].startswith("OK"), (line, lines[-1])
+        verb = line.split()[0]
+        slowest[verb] = max(slowest.get(verb, 0), round(time.monotonic() - began, 3))
+        return lines
+
+    send(f"LOGIN {TOKEN}")
+    script(send)
     print("slowest, in seconds:", slowest)
     assert max(slowest.values()) < 15
 
 
-for lifts in [False, True]:
-    port = int(os.environ["PORT"]) + lifts
+def run(port, script):
+    """Gives the script a function that sends a line to a new server, and returns the reply."""
     environment = dict(os.environ, CAPTAIN_TOKENS=f"kim:{TOKEN}", DATA=f"data-{port}")
     command = [os.environ["PROGRAM"], "--listen", f"127.0.0.1:{port}"]
     with subprocess.Popen(command, env=environment, stdout=subprocess.PIPE) as server:
         try:
             server.stdout.readline()
             with socket.create_connection(("127.0.0.1", port), timeout=60) as connection:
-                evening(connection.makefile("rw"), lifts)
+                converse(connection.makefile("rw"), script)
         finally:
             server.terminate()
     assert server.returncode == 0
+
+
+if __name__ == "__main__":
+    for lifts in [False, True]:
+        run(int(os.environ["PORT"]) + lifts, lambda send: evening(send, lifts))
