@@ -10,6 +10,8 @@ A TCP console for a musical's dance captain. Mark who's out, and it divides thei
 
 Each setting is a comma-separated list of `name:token`, and `CAST_TOKENS` is optional. Use random tokens of 16 bytes or more, and when someone leaves, remove theirs and restart. Everything is saved in the folder that `DATA` names, or in `data`. Connections aren't encrypted, so use a network that you trust, or a tunnel.
 
+**Anyone who holds a token, even a performer's, can fill the server** with connections and keep a captain out. If that happens, remove their token and restart.
+
 Any line client will do, such as `nc` or `curl`. This loads the demo show, with three dancers out and one swing:
 
     console() { curl -sN telnet://127.0.0.1:7400; }
@@ -45,6 +47,30 @@ And Finn's sheet is:
       SKIP    12:05-12:25 lift swan (ball): it goes to eli lifting cleo
     OK finn, friday: plan 4
 
+## Moments
+
+A line, a prop move or a lift inside a number is a *moment*. Enter the number whole, as an entrance for each dancer, and then add its moments. They have no costume or places, since whoever does one is already on. This gives Dev a toast in the hornpipe, which Eli also knows:
+
+    console <<END
+    LOGIN replace-this-token-1
+    MOMENT LINE toast tavern 6:10-6:15 essential dev Raise the mug
+    KNOWS eli DUTY toast
+    NIGHT saturday
+    OUT dev
+    PROPOSE
+    CUT hornpipe-2
+    CUT table-toss
+    PUBLISH 7
+    SHEET eli
+    QUIT
+    END
+
+Dev's spot is cut, so Eli picks up the line from their own:
+
+      COVER   6:10-6:15 line toast (tavern) for dev, during hornpipe-1: Raise the mug
+
+Someone is *on* for a moment if tonight they have one entrance, in the same scene, that lasts for the whole of it. If nobody who's on can do it, a proposal may bring someone on by giving them an entrance that they know, and `GIVE` does the same. Someone who does their own moment from an entrance that isn't usually theirs gets a `KEEP` line on their sheet.
+
 ## The protocol
 
 A request is one line, and the first is `LOGIN token`. A reply is any number of indented lines, and then `OK …` or `ERR code reason`. Blank lines and those that begin with `#` get no reply. A refused command changes nothing. After `ERR down`, the reason says whether it may have been saved.
@@ -56,7 +82,7 @@ A performer is sent their sheet on signing in, and again whenever it changes. Th
 | `NIGHT name` | Begins a performance, and clears the last one's absences, decisions and sheets |
 | `OUT performer...`, `IN performer...` | Marks absences and returns |
 | `PROPOSE` | Makes a numbered proposal. It's needed again after any change to the absences or the book |
-| `REVIEW`, `REVIEW scene` | Sums up each scene, or shows one's duties with their new changes and crossings |
+| `REVIEW`, `REVIEW scene` | Sums up each scene, or shows one's duties with their new changes and crossings, and the entrance that each moment is done from |
 | `WHO duty` | Lists who could do it, and what's in their way |
 | `GIVE duty performer`, `GIVE lift base flyer` | Insists on a cast, and proposes again around it |
 | `CUT duty` | Approves cutting an optional duty, and proposes again |
@@ -71,18 +97,21 @@ A performer is sent their sheet on signing in, and again whenever it changes. Th
 | `COSTUME name time-on time-off` | How long it takes to put on and to take off |
 | `ENTRANCE name scene start-end need part [note]`, and likewise `LINE` and `PROP` | Adds a duty. The need is `essential` or `optional`, and the part is `performer costume from-place to-place` |
 | `LIFT name scene start-end need part part [note]` | The base's part, and then the flyer's |
+| `MOMENT LINE name scene start-end need performer [note]`, and likewise `MOMENT PROP` | Adds a moment, which every other command takes as a duty |
+| `MOMENT LIFT name scene start-end need base flyer [note]` | Both have to be on for it |
 | `KNOWS performer TRACK name`, `KNOWS performer DUTY name` | `FORGETS` takes either back |
 | `CLEAR lift base flyer` | Even the usual pair needs this. `UNCLEAR` takes it back |
 | `RETIME duty start-end`, `DROP DUTY name`, `DROP PERFORMER name` | A performer can be dropped once they have no duties |
 | `CAST`, `TRACK performer` | Lists the company, or one usual track |
 
-Times are `m:ss`, and a duty's are counted from the curtain's rise. A name is up to 32 letters, digits and hyphens, in either case. The book holds 100 performers, 50 places, 1,000 costumes, 200 scenes, 2,000 duties and 100 pairs for each lift. At that size, the slowest command took under a second.
+Times are `m:ss`, and a duty's are counted from the curtain's rise. A name is up to 32 letters, digits and hyphens, in either case. The book holds 100 performers, 50 places, 1,000 costumes, 200 scenes, 2,000 duties including moments, and 100 pairs for each lift. At that size, the slowest command took under a second.
 
 ## What's proved
 
 **Safe plans** (src/safety.stet). The planner itself isn't proved. Its answer is **checked at run time, on every proposal and again on publishing**, and an unsafe one stops the command with nothing saved. It's proved that the check sees every duty in the book, and passes a plan if and only if:
-- nobody has two duties that overlap
-- between each of a performer's duties and their next, there's time to change costume and to cross
+- nobody has two duties that overlap, except a moment and the entrance that it's inside, so nobody has two moments at once
+- whoever has a moment has one entrance, in the same scene, that lasts for the whole of it
+- between each of a performer's duties and their next, leaving out moments, there's time to change costume and to cross
 - each lift that's cast has a pair who are cleared for it, that way round
 - every other duty that's cast goes to someone who knows it
 - everyone who's cast is in the company, and isn't out.
@@ -94,7 +123,7 @@ Times are `m:ss`, and a duty's are counted from the curtain's rise. A name is up
 - A performer is out from their `OUT` until their `IN`, the next night or their being dropped. A pair is cleared only by a `CLEAR` of them for that lift, and isn't after `UNCLEAR`.
 
 **Sheets** (src/sheets.stet, src/state.stet).
-- Publishing saves the sheets of the plan that was checked. Everyone in the company who's in gets a line for each duty that they gain or lose, each new partner, and each change or crossing that's new tonight, and no other lines. Nobody else has a sheet.
+- Publishing saves the sheets of the plan that was checked. Everyone in the company who's in gets a line for each duty that they gain or lose, each new partner, each moment that they do from an entrance that isn't usually theirs, and each change or crossing that's new tonight, and no other lines. Nobody else has a sheet.
 - After every command, sheets that aren't on hold are still those of a plan that's safe for today's book and absences, and covers every essential duty.
 - Any change to the book or the absences withdraws the proposal and leaves no sheet in force, and only `PUBLISH` puts one in force again.
 
@@ -106,10 +135,11 @@ The proofs take the libraries' word for storing rows and matching tokens. "Accep
 
 ## What's only tested
 
-- **That the planner finds cover when there is some, and obeys each `GIVE` and `CUT`.** On small shows it's compared with every possible plan, with and without those rulings. On large ones its effort is limited, and where it gave up, `REVIEW` says "not every reshuffle was tried", so try `WHO` and `GIVE`. It doesn't promise the fewest cuts overall.
-- **The wording and order of a sheet's lines, and printing them.** On random evenings, tests compare each sheet with a plain version, and rebuild the show from the sheets' words.
+- **That the planner finds cover when there is some, and obeys each `GIVE` and `CUT`.** On small shows it's compared with every possible plan, with and without those rulings, and with and without moments. On large ones its effort is limited, and where it gave up, `REVIEW` says "not every reshuffle was tried", so try `WHO` and `GIVE`. It doesn't promise the fewest cuts overall, and an entrance with hundreds of moments may need a `NIGHT` to go back to its usual performer.
+- **The wording and order of a sheet's lines, including which entrance they name, and printing them.** On random evenings, tests compare each sheet with a plain version, and rebuild the show from the sheets' words.
 - That a performer is sent their sheet on signing in, and again when it changes.
 - That strangers can't keep a captain out, and that only wrong tokens count against an address.
 - Reading the tokens, when `GIVE` and `UNDO` are accepted, and the captain's reviews.
 - Parsing, except that only `CUT duty` is read as a cut, and the book's other edits and its limits.
 - That several consoles can act at once, and that a confirmed change survives a crash or a power failure.
+- That data from before there were moments still opens. Back it up first, since the older program can't read what this one saves.

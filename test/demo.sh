@@ -1,5 +1,5 @@
 #!/bin/bash
-# Runs the README's evening through the built server, and reads a sheet after killing it.
+# Runs the README's evenings through the built server, and reads a sheet after killing it.
 set -e
 demo="$(dirname "$0")/../demo/harbor-lights.txt"
 export CAPTAIN_TOKENS=kim:0123456789abcdef-kim CAST_TOKENS=finn:0123456789abcdef-finn
@@ -40,6 +40,23 @@ diff sheet - <<END
   SKIP    12:05-12:25 lift swan (ball): it goes to eli lifting cleo
 OK finn, friday: plan 4
 END
+
+console kim > evening <<END
+MOMENT LINE toast tavern 6:10-6:15 essential dev Raise the mug
+KNOWS eli DUTY toast
+NIGHT saturday
+OUT dev
+PROPOSE
+CUT hornpipe-2
+CUT table-toss
+PUBLISH 7
+SHEET eli
+END
+tail -n 2 evening | diff - <(cat <<END
+  COVER   6:10-6:15 line toast (tavern) for dev, during hornpipe-1: Raise the mug
+OK eli, saturday: plan 7
+END
+)
 
 kill "$server"
 wait "$server"
