@@ -194,11 +194,15 @@ fn arrival_passes(show: Show, plan: Plan, at: Int, position: Int) -> Bool {
     show.duties[..at].find_last_where(duty => plan.coming_on(duty).has(performer)) else return true
   first = show.duties[previous]
   every earlier_position, name in plan.coming_on(first) {
-    name != performer
-      or (show.turnaround(first.stagings[earlier_position], second.stagings[position])
-          is some(needed)
-        and first.span.end + needed <= second.span.start)
+    name != performer or turnaround_passes(show, first, earlier_position, second, position)
   }
+}
+
+fn turnaround_passes(show: Show, first: Duty, a: Int, second: Duty, b: Int) -> Bool {
+  claim result == has_time(show, first, a, second, b)
+
+  show.turnaround(first.stagings[a], second.stagings[b]) is some(needed)
+    and first.span.end + needed <= second.span.start
 }
 
 fn moments_pass(show: Show, plan: Plan) -> Bool {

@@ -109,6 +109,10 @@ pub fn Plan.cast(self, duty: Duty) -> [Name] { @casts.get(duty.name) else [] }
 
 // Those who come on for a duty, and so may have had to change or cross. Nobody does for a moment.
 pub fn Plan.coming_on(self, duty: Duty) -> [Name] {
+  // The rules for turnarounds call this too, so it mustn't hide anyone who has a costume and
+  // places.
+  claim if duty.stagings.size > 0 { result == @cast(duty) } else { result.is_empty() }
+
   if duty.is_moment() { [] } else { @cast(duty) }
 }
 
