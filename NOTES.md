@@ -40,13 +40,13 @@ None.
 - `LOGIN`, with any comments before it, has to fit in 4,096 bytes, begin within a minute and arrive within another. Until then, a full server may give the connection's place to a newcomer.
 
 ## Other rules, for moments
-- A moment is a line, a prop move or a lift with no costume or places. Otherwise it's a duty like any other, and the book accepts one that no entrance surrounds.
-- Someone is on for a moment if tonight they have one `ENTRANCE`, their own or a cover, in the same scene, that starts no later and ends no earlier. For a lift, both have to be on.
+- The book accepts a moment that no entrance surrounds.
+- Only an `ENTRANCE` puts someone on, whether it's their own or a cover. A moment may start or end just as it does.
 - One of a person's moments may start as another ends. Turnarounds are counted as if the moments weren't there, and `BETWEEN` never names one.
-- Moments rank as other duties do. A proposal or a `GIVE` may bring someone on for one, by giving them an entrance that they know, even one whose usual performer is in. It asks those who are already on first.
+- Moments rank as other duties do. Those who are already on are asked first. Someone is brought on in an entrance of their own or an open one if possible, or else in another performer's.
 - A `GIVE` that can't get someone on is refused, and says so. If they've been given a moment that overlaps, it blames that `GIVE` instead.
 - When an entrance is cut, its moments go to others who can be on, or are left open. That doesn't approve cutting them.
 - `WHO` gives one reason for each person, so `isn't on then` comes before `is doing`.
-- `KEEP` is for someone who does their own moment, with any usual partner, from an entrance that isn't usually theirs.
+- Someone with both a new partner and a new entrance gets `PARTNER`, and not `KEEP`.
 - If a usual track has no entrance around a moment, `TRACK` says `during nothing`. If it has several, it names the first.
 - A moment is listed after every ordinary duty that starts at the same time.
