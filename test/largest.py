@@ -5,6 +5,7 @@ import random
 import socket
 import subprocess
 import time
+from concurrent.futures import ThreadPoolExecutor
 
 PERFORMERS, DUTIES, TOKEN = 100, 2000, "0123456789abcdef"
 NOTE = "x" * 500
@@ -115,5 +116,9 @@ def run(port, script):
 
 
 if __name__ == "__main__":
-    for lifts in [False, True]:
+    def run_evening(lifts):
         run(int(os.environ["PORT"]) + lifts, lambda send: evening(send, lifts))
+
+    # Most of the time goes in waiting for the disk, so the two shows run side by side.
+    with ThreadPoolExecutor() as pool:
+        list(pool.map(run_evening, [False, True]))
