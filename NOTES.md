@@ -1,7 +1,8 @@
 # Notes
 
 ## Open questions
-None.
+- Should `REPLACE` pass the leaver's lift clearances to the newcomer? Taken as no, by rule 3: nobody has cleared that pair. So the show doesn't quite "go on as it's written". The lifts are in the newcomer's track, but they're recast or left open until the captain sends `CLEAR`.
+- Should the newcomer know what the leaver covered in other people's tracks? Taken as no, by rule 4, since the ticket hands over only the leaver's own. So whoever replaces a swing knows nothing until the captain sends `KNOWS`.
 
 ## Rules that must always hold
 1. Nobody is given two places at once. A moment and the entrance that it's done from are one place.
@@ -16,6 +17,8 @@ None.
 10. Nobody is given a moment unless they're on stage, in one entrance, for the whole of it.
 11. Nobody is given two moments at once.
 12. Whoever gains or loses a moment, or does it with a new partner or from a new entrance, is told on their sheet.
+13. Replacing someone loses no duty, and leaves everyone else's usual track with the same duties.
+14. Once someone is replaced, nothing in the book names them as a performer.
 
 ## Other rules
 - A turnaround takes the old costume's time off, plus the new one's time on, plus the crossing. Exactly that much time is enough, and nothing is needed before a performer's first duty.
@@ -29,9 +32,11 @@ None.
 - A `GIVE` that stops working, after an edit to the book or a `CUT`, leaves its duty open until the captain withdraws or replaces it, even if someone else could cover.
 - An optional duty can be cut even if someone could do it.
 - `OUT` withdraws what was given to that performer. `IN` withdraws each `GIVE` and `CUT` of their own duties.
+- `REPLACE` withdraws what was given to the leaver, and each `GIVE` and `CUT` of their duties, even if they were in. That includes a lift that they share. The newcomer is in.
+- `REPLACE` rewrites no words, so a note, a duty's name or someone else's sheet that's on hold may still have the leaver's name in it.
 - After publishing, any edit to the book or change to the absences puts HOLD on every sheet, until the captain publishes again. A new proposal alone doesn't, even from `UNDO` of a published cut, which the cast keep to until the next `PUBLISH`.
 - Someone who is unaffected or out is told so in place of a sheet.
-- A dropped performer's sheet goes with them, but their token doesn't. Until it's replaced and the server restarted, it reads the sheet of a newcomer with that name, even on a connection that was already open.
+- A dropped or replaced performer's sheet goes with them, but their token doesn't. Until it's changed and the server restarted, it reads the sheet of a newcomer with that name, even on a connection that was already open.
 - A token may have any number of connections, so anyone who holds one can fill the server and keep a captain out.
 - Only the current night is kept. `NIGHT` with its own name is refused, and until the first `NIGHT` it's called first-night.
 - Sending `SCENE`, `COSTUME` or `CROSSING` again replaces it. A second performer, place or duty of the same name is refused.
