@@ -92,6 +92,7 @@ pub type Edit =
   | retime(duty: Name, span: Span)
   | drop_duty(Name)
   | drop_performer(Name)
+  | replace(leaver: Name, newcomer: Name)
   | learn(performer: Name, material: Material)
   | forget(performer: Name, material: Material)
   | clear(lift: Name, base: Name, flyer: Name)
@@ -130,6 +131,7 @@ pub fn Book.apply(edit self, change: Edit) {
       @duties.remove(name)
     }
     :drop_performer(name) => @drop_performer(name)
+    :replace(leaver, newcomer) => @replace(leaver, newcomer)
     :learn(performer, material) => @learn(performer, material)
     :forget(performer, material) => @forget(performer, material)
     :clear(lift, base, flyer) => @clear(lift, base, flyer)
@@ -181,6 +183,26 @@ fn Book.drop_performer(edit self, name: Name) {
 
   @performers.remove(name)
   for other in @performers.all().keys() { @performer_to_edit(other).tracks.swap_remove(name) }
+}
+
+// The newcomer takes only the leaver's track. Nobody has cleared them for a lift or seen them cover
+// anyone, so the leaver's clearances and covers are dropped with the leaver.
+fn Book.replace(edit self, leaver: Name, newcomer: Name) {
+  @check_performer(leaver)
+  check_unused(@performers, "performer", newcomer)
+  for duty in @duties.all().values() {
+    if not duty.usual_cast.has(leaver) { continue }
+    usual_cast = duty.usual_cast.map(name => if name == leaver { newcomer } else { name })
+    @save_duty(Duty { ..duty, usual_cast })
+  }
+
+  for other in @performers.all().keys() {
+    edit tracks = @performer_to_edit(other).tracks
+    if tracks.has(leaver) { tracks.add(newcomer) }
+  }
+
+  @drop_performer(leaver)
+  @performers.put(newcomer, Performer {})  // The leaver has made room.
 }
 
 fn Book.learn(edit self, performer: Name, material: Material) {
@@ -257,11 +279,14 @@ fn check_declared<Row: Copy + Owned>(rows: store.Table<Name, Row>, noun: Str, na
   if not rows.has(name) { fail reply.missing(noun, name) }
 }
 
-fn add<Row: Copy + Owned>(edit rows: store.Table<Name, Row>, noun: Str, name: Name, take row: Row) {
+fn check_unused<Row: Copy + Owned>(rows: store.Table<Name, Row>, noun: Str, name: Name) {
   if rows.has(name) {
     fail Refusal(:exists, "there's already a {noun} called {name}")
   }
+}
 
+fn add<Row: Copy + Owned>(edit rows: store.Table<Name, Row>, noun: Str, name: Name, take row: Row) {
+  check_unused(rows, noun, name)
   set(edit rows, noun, name, row)
 }
 

@@ -85,6 +85,15 @@ test "a bad edit is refused with its reason" {
     ("PROP cup ball 5:00-5:10 optional ann coat left attic", "missing"),
     ("LIFT swan ball 5:00-5:10 optional ann coat left left ann coat left left", "usage"),
     ("SCENE feast \u{1b}[2J", "usage"),
+    ("REPLACE", "usage"),
+    ("REPLACE bea", "usage"),
+    ("REPLACE bea zed zoe", "usage"),
+    ("REPLACE zed z_z", "usage"),
+    ("REPLACE b_b ann", "usage"),
+    ("REPLACE zed ann", "missing"),
+    ("REPLACE zed zed", "missing"),
+    ("REPLACE bea ann", "exists"),
+    ("REPLACE bea BEA", "exists"),
     ("TRACK zed", "missing"),
     ("WHO cup", "missing"),
     ("REVIEW feast", "missing"),
@@ -177,4 +186,55 @@ test "nobody knows a newcomer's track for having known the last of that name" {
     PROP tray ball 0:00-0:10 essential bea coat left left
     """)
   expect send(edit state, "WHO tray") == "  bea\nOK"
+}
+
+// ## Replacing a performer
+
+test "HELP lists REPLACE, and so does a refusal" {
+  var state = company_with("")
+  expect send(edit state, "HELP").contains("\n  REPLACE leaver newcomer\n")
+  expect send(edit state, "replace ann") == "ERR usage REPLACE leaver newcomer"
+}
+
+test "a newcomer takes every kind of duty in a track, and its covers still know them" {
+  var state = company_with("""
+    ENTRANCE waltz ball 1:00-3:00 essential ann gown left right Ask ann
+    MOMENT PROP cup ball 1:10-1:20 optional ann
+    MOMENT LIFT star ball 2:00-2:10 optional ann bea
+    LINE toast ball 4:00-4:10 essential ann gown right right
+    LIFT swan ball 5:00-5:20 optional cal coat left left ann gown right left
+    KNOWS sam TRACK ann
+    KNOWS bea DUTY toast
+    REPLACE Ann Zoe
+    """)
+  expect send(edit state, "TRACK zoe") == """
+      1:00-3:00 entrance waltz (ball), left to right in gown: Ask ann
+      1:10-1:20 prop cup (ball), during waltz
+      2:00-2:10 lift star (ball), lifting bea, during waltz
+      4:00-4:10 line toast (ball), right to right in gown
+      5:00-5:20 lift swan (ball), lifted by cal, right to left in gown
+    OK
+    """
+  expect send(edit state, "TRACK cal")
+    == "  5:00-5:20 lift swan (ball), lifting zoe, left to left in coat\nOK"
+  expect send(edit state, "CAST") == "  bea\n  cal\n  sam (spare) knows zoe\n  zoe\nOK"
+  expect send(edit state, "WHO toast") == "  bea\n  sam\n  zoe\nOK"
+}
+
+test "a leaver's clearances and covers pass to nobody, not even the next of that name" {
+  var state = company_with("""
+    PROP tray ball 0:00-0:10 essential bea coat left left
+    LIFT swan ball 5:00-5:20 optional cal coat left left ann gown right left
+    KNOWS ann TRACK ann
+    KNOWS ann TRACK bea
+    KNOWS ann DUTY tray
+    CLEAR swan cal ann
+    CLEAR swan ann bea
+    CLEAR swan cal sam
+    REPLACE ann zoe
+    PERFORMER ann
+    """)
+  expect send(edit state, "CAST") == "  ann (spare)\n  bea\n  cal\n  sam (spare)\n  zoe\nOK"
+  expect send(edit state, "WHO tray") == "  bea\nOK"
+  expect send(edit state, "WHO swan") == "  cal lifting sam\nOK"
 }

@@ -45,6 +45,7 @@ pub fn run(edit state: State, command: Command) -> Reply {
         :mark_in(names) if names.has(name) => false
         :begin_night(_) => false
         :edit_book(:drop_performer(dropped)) if dropped == name => false
+        :edit_book(:replace(leaver, _)) if leaver == name => false
         else => was.night.absent.has(name)
       }
     }

@@ -78,6 +78,12 @@ fn Night.take_back_from(edit self, performer: Name) {
   @rulings.retain((_, ruling) => not (ruling is :give(cast) and cast.has(performer)))
 }
 
+pub fn Night.withdraw_rulings_on_track(edit self, show: Show, performer: Name) {
+  for duty in show.duties {
+    if duty.usual_cast.has(performer) { @rulings.swap_remove(duty.name) }
+  }
+}
+
 // ## Absences
 
 pub fn Night.mark_out(edit self, performer: Name) {
@@ -89,10 +95,7 @@ pub fn Night.mark_out(edit self, performer: Name) {
 // Rulings on the performer's own duties lapse, since they were made to do without them.
 pub fn Night.mark_in(edit self, show: Show, performer: Name) {
   if not @absent.swap_remove(performer) { return }
-  for duty in show.duties {
-    if duty.usual_cast.has(performer) { @rulings.swap_remove(duty.name) }
-  }
-
+  @withdraw_rulings_on_track(show, performer)
   @note_change()
 }
 

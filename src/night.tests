@@ -244,6 +244,63 @@ test "a newcomer isn't shown the sheet of someone who left with the same name" {
   expect send(edit state, "STATUS").contains("published: 1 (ON HOLD), with sheets for cal\n")
 }
 
+// ## Replacing a performer
+
+test "a newcomer's lift isn't theirs to do, or to publish, until they're cleared for it" {
+  var state = ball()
+  send_all(edit state, "REPLACE cal zoe\nPROPOSE")
+  expect send(edit state, "PUBLISH 1") == "ERR essential nobody covers swan"
+  expect send(edit state, "GIVE swan zoe ann")
+    == "ERR unsafe zoe lifting ann isn't a pair that's cleared for swan"
+  expect send(edit state, "CLEAR swan zoe ann") == "OK"
+  expect send(edit state, "PROPOSE").ends_with("3 as usual\nOK proposal 2: ready")
+}
+
+test "REPLACE withdraws the rulings on a track and the gifts to its leaver, and no others" {
+  var state = ball()
+  send_all(edit state, """
+    PROP fan ball 8:00-8:10 optional ann gown right right
+    LINE call ball 9:00-9:10 essential cal coat left left
+    KNOWS ann DUTY lamp
+    KNOWS sam DUTY call
+    OUT bea
+    PROPOSE
+    GIVE lamp ann
+    GIVE toast sam
+    CUT tray
+    GIVE swan cal sam
+    CUT fan
+    GIVE call sam
+    """)
+  if each(false, true) { send_all(edit state, "OUT ann") }
+  send_all(edit state, "REPLACE ann zoe")
+  expect send(edit state, "STATUS").starts_with("  out: bea\n  proposal: none\n")
+  expect state.night.rulings.keys().sorted() == ["call", "tray"]
+
+  send_all(edit state, "PROPOSE")
+  review = send(edit state, "REVIEW ball")
+  for line in [
+    "as usual  2:00-2:30 line toast: zoe\n",
+    "cut       2:10-2:40 prop tray: bea\n",
+    "recast    5:00-5:20 lift swan: cal lifting zoe -> cal lifting sam\n",
+    "as usual  8:00-8:10 prop fan: zoe\n",
+    "recast    9:00-9:10 line call: cal -> sam (given)\n",
+  ] {
+    expect review.contains(line)
+  }
+}
+
+test "a leaver's sheet goes with them, and the newcomer is on hold with everyone else" {
+  var state = ball()
+  send_all(edit state, "OUT ann\nPROPOSE\nPUBLISH 1\nREPLACE sam zoe")
+  expect send(edit state, "SHEET sam") == "ERR missing there's no performer called sam"
+  expect send(edit state, "SHEET zoe") == """
+      HOLD    Things have changed since this was published. Ask the captain.
+    OK zoe, first-night: plan 1
+    """
+  expect send(edit state, "STATUS").contains("published: 1 (ON HOLD), with sheets for cal\n")
+}
+
 // ## Moments
 
 fn waltz() -> State {

@@ -43,6 +43,7 @@ pub const usages: List<Text> = [
   "MOMENT LIFT {duty_usage} base flyer [note]",
   "RETIME duty m:ss-m:ss",
   "DROP DUTY|PERFORMER name",
+  "REPLACE leaver newcomer",
   "KNOWS performer TRACK|DUTY name",
   "FORGETS performer TRACK|DUTY name",
   "CLEAR lift base flyer",
@@ -124,6 +125,7 @@ fn parse_edit(verb: Str, arguments: [Str]) -> book.Edit? {
     ("RETIME", [duty, span]) => :retime(parse_name(duty), parse_span(span))
     ("DROP", [kind, name]) if kind.upper_ascii() == "DUTY" => :drop_duty(parse_name(name))
     ("DROP", [kind, name]) if kind.upper_ascii() == "PERFORMER" => :drop_performer(parse_name(name))
+    ("REPLACE", [leaver, newcomer]) => :replace(parse_name(leaver), parse_name(newcomer))
     ("KNOWS", [performer, kind, name]) =>
       :learn(parse_name(performer), try parse_material(kind, name))
     ("FORGETS", [performer, kind, name]) =>

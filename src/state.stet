@@ -35,5 +35,10 @@ pub fn State.edit_book(edit self, change: book.Edit) {
   @book.apply(change)
   if change is :drop_duty(name) { @night.forget_duty(name) }
   if change is :drop_performer(name) { @night.forget_performer(name) }
+  if change is :replace(leaver, newcomer) {
+    @night.forget_performer(leaver)
+    @night.withdraw_rulings_on_track(@book.show(), newcomer)
+  }
+
   @night.note_change()
 }
