@@ -445,3 +445,104 @@ test "moments are entered, covered, published and retimed over four nights" {
     time_a_moment_to_the_second()
   })
 }
+
+// ## Replacing a performer
+
+fn hand_over_a_track() {
+  expect not send("desk", demo).contains("ERR ")
+  _ = ask("""
+    PERFORMER gus
+    ENTRANCE porter quay 0:00-2:00 essential gus sailor right right Stack the crates
+    MOMENT LINE heave quay 1:00-1:05 essential gus Heave ho
+    PROP candles ball 9:00-9:20 optional gus formal left left
+    KNOWS sam TRACK gus
+    KNOWS finn DUTY candles
+    """)
+  expect ask("REPLACE gus hal") == "OK"
+  expect send("desk", "TRACK gus").starts_with("ERR missing")
+  cast = ask("CAST")
+  expect cast.contains("  hal\n  sam (spare) knows ana, bex, dev, hal\n")
+    and not cast.contains("gus")
+  expect ask("TRACK hal") == """
+      0:00-2:00 entrance porter (quay), right to right in sailor: Stack the crates
+      1:00-1:05 line heave (quay), during porter: Heave ho
+      9:00-9:20 prop candles (ball), left to left in formal
+    OK
+    """
+
+  overview = ask("PROPOSE")
+  expect overview.contains("Quay): 8 as usual\n") and overview.ends_with("ready")
+  expect ask("WHO candles").lines().map(line => line.cut(':').0.trim())
+    == ["finn", "hal", "sam", "OK proposal 1"]
+}
+
+fn cover_the_newcomer() {
+  _ = ask("OUT hal\nPROPOSE\nCUT candles")
+  expect publish_latest().starts_with("OK")
+  expect ask("SHEET sam") == """
+      COVER   0:00-2:00 entrance porter (quay) for hal, right to right in sailor: Stack the crates
+      COVER   1:00-1:05 line heave (quay) for hal, during porter: Heave ho
+    OK sam, first-night: plan 3
+    """
+}
+
+fn refuse_bad_replacements() {
+  before = ask("STATUS") + ask("SHEET sam")
+  for (names, code) in [
+    ("hal", "usage"),
+    ("hal i_vy", "usage"),
+    ("gus ivy", "missing"),
+    ("gus sam", "missing"),
+    ("hal sam", "exists"),
+    ("hal HAL", "exists"),
+  ] {
+    expect send("desk", "REPLACE {names}").starts_with("ERR {code} ")
+  }
+
+  expect before.starts_with("  out: hal\n") and ask("STATUS") + ask("SHEET sam") == before
+}
+
+fn replace_someone_who_is_out_and_restart() {
+  _ = ask("CUT tankards\nREPLACE hal ivy")
+  power_loss()
+  start([])
+  scenarios.close("desk")
+  open_console("desk")
+  expect ask("STATUS").starts_with("  out: nobody\n  proposal: none\n")
+  expect ask("SHEET sam").starts_with("  HOLD")
+  expect send("desk", "SHEET hal").starts_with("ERR missing")
+
+  expect ask("PROPOSE") == """
+      quay (Morning on the Quay): 8 as usual
+      tavern (The Rusty Anchor): 6 as usual, 1 cut
+      ball (The Admiral's Ball): 5 as usual
+    OK proposal 5: ready
+    """
+  expect ask("REVIEW tavern").contains("cut       5:00-5:30 prop tankards: bex\n")
+  expect ask("REVIEW ball").contains("as usual  9:00-9:20 prop candles: ivy\n")
+  expect send("desk", "UNDO candles").starts_with("ERR missing")
+  expect publish_latest().starts_with("OK")
+  for name in ["sam", "ivy"] {
+    expect ask("SHEET {name}").starts_with("  Your track is as usual.\nOK")
+  }
+}
+
+fn replace_a_spare_in_a_full_company() {
+  for number in 1..=92 { _ = ask("PERFORMER extra-{number}") }
+  expect send("desk", "PERFORMER jo").starts_with("ERR full")
+  expect ask("REPLACE extra-1 jo") == "OK"
+  cast = ask("CAST")
+  expect cast.count(" (spare)") == 93 and cast.lines().count(line => line.starts_with(" ")) == 100
+  expect cast.contains("  jo (spare)\n") and not cast.contains("extra-1 ")
+}
+
+test "a track is handed on twice, and a spare is replaced in a full company" {
+  with_server(() => {
+    open_console("desk")
+    hand_over_a_track()
+    cover_the_newcomer()
+    refuse_bad_replacements()
+    replace_someone_who_is_out_and_restart()
+    replace_a_spare_in_a_full_company()
+  })
+}
