@@ -1,4 +1,5 @@
-import ./helpers { company_with, send, send_all }
+import random
+import ./helpers { company, company_with, random_show, send, send_all }
 
 test "a track lists a performer's duties in running order" {
   var state = company_with("""
@@ -237,4 +238,22 @@ test "a leaver's clearances and covers pass to nobody, not even the next of that
   expect send(edit state, "CAST") == "  ann (spare)\n  bea\n  cal\n  sam (spare)\n  zoe\nOK"
   expect send(edit state, "WHO tray") == "  bea\nOK"
   expect send(edit state, "WHO swan") == "  cal lifting sam\nOK"
+}
+
+// A script as it would be typed with zoe in the leaver's track, knowing nothing else.
+fn retyped(script: Str, leaver: Str) -> Text {
+  lines = script.lines().filter(line => {
+    not line.starts_with("KNOWS {leaver} ")
+      and not (line.starts_with("CLEAR ") and line.words().has(leaver))
+  })
+
+  "DROP PERFORMER {leaver}\nPERFORMER zoe\n" + lines.join("\n").replace(" {leaver}", " zoe")
+}
+
+test "REPLACE leaves the book as if the track had been typed under the new name" (seed: u32) {
+  var rng = random.new(seed)
+  script = random_show(edit rng, 6, has_moments: each(false, true))
+  leaver = each(company)
+  expect company_with("{script}\nREPLACE {leaver} zoe").book.show()
+    == company_with(retyped(script, leaver)).book.show()
 }

@@ -546,3 +546,51 @@ test "a track is handed on twice, and a spare is replaced in a full company" {
     replace_a_spare_in_a_full_company()
   })
 }
+
+test "a leaver's token is treated as a dropped performer's, and isn't the newcomer's" {
+  with_server(() => {
+    prepare_night()
+    _ = ask("PUBLISH 1")
+    expect send("phone", "LOGIN {sam_token}") == first_sheet
+    expect send("phone", "REPLACE sam zoe").starts_with("ERR denied")
+    _ = ask(each("DROP PERFORMER sam", "REPLACE sam zoe"))
+    gone = "ERR missing there's no performer called sam"
+    expect send("phone", "") == gone and send("tablet", "LOGIN {sam_token}") == gone
+  })
+}
+
+test "two captains who replace one leaver, or with one newcomer, at once don't both succeed" {
+  with_server(() => {
+    prepare_night()
+    open_console("wings")
+    (rival, refusal) = each(("ann joy", "ERR missing"), ("bea zoe", "ERR exists"))
+    (first, second) = simulate(only: [], () => {
+      tasks.all(() => send("desk", "REPLACE ann zoe"), () => send("wings", "REPLACE {rival}"))
+    })
+
+    (winner, loser) = if first == "OK" { (first, second) } else { (second, first) }
+    expect winner == "OK" and loser.starts_with(refusal)
+    expect ask("CAST")
+      == if first == "OK" {
+        "  bea\n  sam (spare) knows bea, zoe\n  zoe\nOK"
+      } else if rival == "ann joy" {
+        "  bea\n  joy\n  sam (spare) knows bea, joy\nOK"
+      } else {
+        "  ann\n  sam (spare) knows ann, zoe\n  zoe\nOK"
+      }
+  })
+}
+
+test "whatever fails, a track is handed over whole or not at all, and once confirmed is kept" {
+  with_server(() => {
+    prepare_night()
+    _ = ask("PUBLISH 1")
+    response = send_with_faults("REPLACE ann zoe")
+    open_console("wings")
+    is_replaced = not send("wings", "CAST").contains("ann")
+    expect is_replaced or response != "OK"
+    expect send("wings", "WHO toast")
+      .starts_with(if is_replaced { "  sam\n  zoe\nOK" } else { "  ann: is out\n  sam\nOK" })
+    expect send("wings", "SHEET sam").starts_with("  HOLD") == is_replaced
+  })
+}

@@ -9,7 +9,7 @@ fn random_command(edit rng: random.Rng) -> Text {
   duty = "d{rng.below(duty_count)}"
   one = company[rng.below(company.size)]
   other = company[rng.below(company.size)]
-  match rng.below(8) {
+  match rng.below(9) {
     0 => "OUT {one}"
     1 => "IN {one} {other}"
     2 => "GIVE {duty} {one}"
@@ -17,6 +17,7 @@ fn random_command(edit rng: random.Rng) -> Text {
     4 => "{pick(edit rng, "CUT UNDO")} {duty}"
     5 => "{pick(edit rng, "KNOWS FORGETS")} {one} TRACK {other}"
     6 => "CROSSING left {pick(edit rng, "right balcony")} {pick(edit rng, "0:05 0:50")}"
+    7 => if rng.below(2) == 0 { "REPLACE {one} zoe" } else { "REPLACE zoe {one}" }
     else => if rng.below(2) == 0 { "DROP DUTY {duty}" } else { "DROP PERFORMER {one}" }
   }
 }
