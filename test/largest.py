@@ -77,6 +77,13 @@ def evening(send, lifts):
     send(f"PUBLISH {verdict.split()[2][:-1]}")
     for one in range(PERFORMERS):
         send(f"SHEET {performer(one)}")
+
+    # Everyone knows the leaver's track, but nobody is cleared to lift with the newcomer.
+    track = send(f"TRACK {half[0]}")
+    send(f"REPLACE {half[0]} newcomer")
+    assert send("TRACK newcomer") == track
+    assert not any(half[0] in line for line in send("CAST"))
+    assert send("PROPOSE")[-1].endswith("40 TO CUT\n" if lifts else "ready\n")
     send("NIGHT next")
 
 

@@ -62,5 +62,9 @@ def evening(send):
     for one in range(PERFORMERS):
         send(f"SHEET {performer(one)}")
 
+    # A newcomer has all of those back but the lifts, which they aren't cleared for.
+    send(f"REPLACE {half[0]} newcomer")
+    assert send("PROPOSE")[:-1] == [f"  s{scene}: 398 as usual, 2 TO CUT\n" for scene in range(SCENES)]
+
 
 run(int(os.environ["PORT"]), evening)
