@@ -59,6 +59,15 @@ pub fn run(edit state: State, command: Command) -> Reply {
     }
   }
 
+  // REPLACE is accepted just for a member of the company and a new name, and hands the track over.
+  claim if command is :edit_book(:replace(leaver, newcomer)) and was.book.is_valid() {
+    succeeds == (was.book.has_performer(leaver) and not was.book.has_performer(newcomer))
+      and if succeeds {
+        state.book.hands_over(was.book, leaver, newcomer)
+          and state.book.replaces_harmlessly(was.book, leaver, newcomer)
+      }
+  }
+
   // A number never stands for two plans, so PUBLISH names the one that was reviewed.
   claim if succeeds {
     state.night.proposal_number > was.night.proposal_number
