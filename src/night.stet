@@ -79,6 +79,11 @@ fn Night.take_back_from(edit self, performer: Name) {
 }
 
 pub fn Night.withdraw_rulings_on_track(edit self, show: Show, performer: Name) {
+  claim every name: Name {
+    is_theirs = any duty in show.duties { duty.name == name and duty.usual_cast.has(performer) }
+    @rulings.get(name) == if is_theirs { none } else { (old @rulings).get(name) }
+  }
+
   for duty in show.duties {
     if duty.usual_cast.has(performer) { @rulings.swap_remove(duty.name) }
   }

@@ -3,6 +3,7 @@ import server/saved_state
 import server/store
 import ./book { Book }
 import ./night { Night }
+import ./show { Name }
 
 pub type State { pub readonly book: Book = Book.new(), pub night: Night = Night.new() }
 pub State is store.Tables
@@ -32,13 +33,19 @@ pub fn State.new() -> State { State {} }
 
 // This is the only way to edit the book, so no proposal outlives the facts that it was made from.
 pub fn State.edit_book(edit self, change: book.Edit) {
-  @book.apply(change)
-  if change is :drop_duty(name) { @night.forget_duty(name) }
-  if change is :drop_performer(name) { @night.forget_performer(name) }
-  if change is :replace(leaver, newcomer) {
-    @night.forget_performer(leaver)
-    @night.withdraw_rulings_on_track(@book.show(), newcomer)
+  // REPLACE withdraws the rulings on the track and whatever the leaver was given, and no others.
+  claim if succeeds and change is :replace(leaver, _) and (old @book).is_valid() {
+    every duty: Name {
+      ruling = (old @night).rulings.get(duty)
+      lapses =
+        (old @book).is_in_track(duty, leaver) or (ruling is some(:give(cast)) and cast.has(leaver))
+      @night.rulings.get(duty) == if lapses { none } else { ruling }
+    }
   }
 
+  if change is :replace(leaver, _) { @night.withdraw_rulings_on_track(@book.show(), leaver) }
+  @book.apply(change)
+  if change is :drop_duty(name) { @night.forget_duty(name) }
+  if change is :drop_performer(name) | :replace(name, _) { @night.forget_performer(name) }
   @night.note_change()
 }
