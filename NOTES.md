@@ -32,7 +32,7 @@
 - A `GIVE` that stops working, after an edit to the book or a `CUT`, leaves its duty open until the captain withdraws or replaces it, even if someone else could cover.
 - An optional duty can be cut even if someone could do it.
 - `OUT` withdraws what was given to that performer. `IN` withdraws each `GIVE` and `CUT` of their own duties.
-- `REPLACE` withdraws what was given to the leaver, and each `GIVE` and `CUT` of their duties, even if they were in. That includes a lift that they share. The newcomer is in.
+- `REPLACE` withdraws the rulings on the leaver's duties even if they were in, and that includes a lift that they share.
 - `REPLACE` rewrites no words, so a note, a duty's name or someone else's sheet that's on hold may still have the leaver's name in it.
 - After publishing, any edit to the book or change to the absences puts HOLD on every sheet, until the captain publishes again. A new proposal alone doesn't, even from `UNDO` of a published cut, which the cast keep to until the next `PUBLISH`.
 - Someone who is unaffected or out is told so in place of a sheet.

@@ -71,6 +71,23 @@ Dev's spot is cut, so Eli picks up the line from their own:
 
 Someone is *on* for a moment if tonight they have one entrance, in the same scene, that lasts for the whole of it. If nobody who's on can do it, a proposal may bring someone on by giving them an entrance that they know, and `GIVE` does the same. Someone who does their own moment from an entrance that isn't usually theirs gets a `KEEP` line on their sheet.
 
+## When someone leaves
+
+`REPLACE` hands their whole track to a newcomer. Whoever covered it still does, and the newcomer is in tonight. Each `GIVE` and `CUT` of its duties is withdrawn, and so is anything that was given to the leaver.
+
+**The newcomer isn't cleared for any lift,** and doesn't know what the leaver covered for others. Until you send `CLEAR`, their lifts go to another pair or are left open. Here Hal takes over from Finn, who lifted Ana and covered the gangplank:
+
+    console <<END
+    LOGIN replace-this-token-1
+    REPLACE finn hal
+    CLEAR swan hal ana
+    KNOWS hal DUTY gangplank
+    PROPOSE
+    QUIT
+    END
+
+Then remove the leaver's token, add one for the newcomer, and restart.
+
 ## The protocol
 
 A request is one line, and the first is `LOGIN token`. A reply is any number of indented lines, and then `OK …` or `ERR code reason`. Blank lines and those that begin with `#` get no reply. A refused command changes nothing. After `ERR down`, the reason says whether it may have been saved.
@@ -102,6 +119,7 @@ A performer is sent their sheet on signing in, and again whenever it changes. Th
 | `KNOWS performer TRACK name`, `KNOWS performer DUTY name` | `FORGETS` takes either back |
 | `CLEAR lift base flyer` | Even the usual pair needs this. `UNCLEAR` takes it back |
 | `RETIME duty start-end`, `DROP DUTY name`, `DROP PERFORMER name` | A performer can be dropped once they have no duties |
+| `REPLACE leaver newcomer` | Hands a track to a new name, and drops the leaver. Lifts need a new `CLEAR` |
 | `CAST`, `TRACK performer` | Lists the company, or one usual track |
 
 Times are `m:ss`, and a duty's are counted from the curtain's rise. A name is up to 32 letters, digits and hyphens, in either case. The book holds 100 performers, 50 places, 1,000 costumes, 200 scenes, 2,000 duties including moments, and 100 pairs for each lift. At that size, the slowest command took under a second.
@@ -120,7 +138,13 @@ Times are `m:ss`, and a duty's are counted from the curtain's rise. A name is up
 - `PUBLISH` is accepted if and only if it names the latest proposal, that's up to date, every essential duty is covered, and every other is covered or marked as cut. A number never stands for two plans.
 - Only `CUT` of that duty makes the mark, which doesn't outlast the night or the duty.
 - `PROPOSE` is never refused, and nor is `CUT` of an optional duty while the proposal is up to date.
-- A performer is out from their `OUT` until their `IN`, the next night or their being dropped. A pair is cleared only by a `CLEAR` of them for that lift, and isn't after `UNCLEAR`.
+- A performer is out from their `OUT` until their `IN`, the next night or their being dropped or replaced. A pair is cleared only by a `CLEAR` of them for that lift, and isn't after `UNCLEAR`.
+
+**Replacing someone** (src/book.stet, src/commands.stet, src/state.stet).
+- `REPLACE` is accepted if and only if the leaver is in the company and the newcomer isn't.
+- No duty is lost or added, everyone else's usual track keeps the same duties, and the leaver is no longer in the company, a usual cast, a cleared pair, or any list of who knows what.
+- The newcomer has each of the leaver's parts, with all else about it as it was written. Whoever knew the leaver's track knows the newcomer's, and the rest of the company keep all else that they knew. Nobody gains a clearance, and only the leaver's are lost.
+- It withdraws each `GIVE` and `CUT` of the track's duties, and whatever was given to the leaver, and no other ruling.
 
 **Sheets** (src/sheets.stet, src/state.stet).
 - Publishing saves the sheets of the plan that was checked. Everyone in the company who's in gets a line for each duty that they gain or lose, each new partner, each moment that they do from an entrance that isn't usually theirs, and each change or crossing that's new tonight, and no other lines. Nobody else has a sheet.
@@ -140,6 +164,7 @@ The proofs take the libraries' word for storing rows and matching tokens. "Accep
 - That a performer is sent their sheet on signing in, and again when it changes.
 - That strangers can't keep a captain out, and that only wrong tokens count against an address.
 - Reading the tokens, when `GIVE` and `UNDO` are accepted, and the captain's reviews.
+- Which refusal `REPLACE` gives, that the newcomer is in, and that the leaver's sheet is gone.
 - Parsing, except that only `CUT duty` is read as a cut, and the book's other edits and its limits.
 - That several consoles can act at once, and that a confirmed change survives a crash or a power failure.
 - That data from before there were moments still opens. Back it up first, since the older program can't read what this one saves.
