@@ -126,6 +126,8 @@ Times are `m:ss`, and a duty's are counted from the curtain's rise. A name is up
 
 ## What's proved
 
+These rules are about commands as the console has read them, and the book as it's saved. Reading what you type, and entering the right times, costumes and crossings from it, are only tested.
+
 **Safe plans** (src/safety.stet). The planner itself isn't proved. Its answer is **checked at run time, on every proposal and again on publishing**, and an unsafe one stops the command with nothing saved. It's proved that the check sees every duty in the book, and passes a plan if and only if:
 - nobody has two duties that overlap, except a moment and the entrance that it's inside, so nobody has two moments at once
 - whoever has a moment has one entrance, in the same scene, that lasts for the whole of it
@@ -135,10 +137,11 @@ Times are `m:ss`, and a duty's are counted from the curtain's rise. A name is up
 - everyone who's cast is in the company, and isn't out.
 
 **Publishing** (src/commands.stet, src/night.stet).
-- `PUBLISH` is accepted if and only if it names the latest proposal, that's up to date, every essential duty is covered, and every other is covered or marked as cut. A number never stands for two plans.
-- Only `CUT` of that duty makes the mark, which doesn't outlast the night or the duty.
+- `PUBLISH` is accepted if and only if it names the latest proposal, the book and the absences haven't changed since, every essential duty is covered, and every optional one is covered or approved as a cut. A proposal's number never stands for two plans.
+- Only a line that says `CUT` and names the duty approves a cut. The approval doesn't outlast the night or the duty.
 - `PROPOSE` is never refused, and nor is `CUT` of an optional duty while the proposal is up to date.
-- A performer is out from their `OUT` until their `IN`, the next night or their being dropped or replaced. A pair is cleared only by a `CLEAR` of them for that lift, and isn't after `UNCLEAR`.
+- A performer is out from their `OUT` until their `IN` or the next night, or until they're dropped or replaced.
+- A pair is cleared for a lift only by a `CLEAR` that names them and that lift, and `UNCLEAR` ends that.
 
 **Replacing someone** (src/book.stet, src/commands.stet, src/state.stet).
 - `REPLACE` is accepted if and only if the leaver is in the company and the newcomer isn't.
@@ -147,24 +150,24 @@ Times are `m:ss`, and a duty's are counted from the curtain's rise. A name is up
 - It withdraws each `GIVE` and `CUT` of the track's duties, and whatever was given to the leaver, and no other ruling.
 
 **Sheets** (src/sheets.stet, src/state.stet).
-- Publishing saves the sheets of the plan that was checked. Everyone in the company who's in gets a line for each duty that they gain or lose, each new partner, each moment that they do from an entrance that isn't usually theirs, and each change or crossing that's new tonight, and no other lines. Nobody else has a sheet.
+- Publishing saves the sheets of the plan that was checked. Everyone in the company who's in gets a line for each duty that they gain or lose, each new partner, each moment that they do from an entrance that isn't usually theirs, and each change or crossing that's new tonight, and no other lines. Nobody else has a sheet. That each line gives the right times, costume, places, partner and entrance is only tested.
 - After every command, sheets that aren't on hold are still those of a plan that's safe for today's book and absences, and covers every essential duty.
-- Any change to the book or the absences withdraws the proposal and leaves no sheet in force, and only `PUBLISH` puts one in force again.
+- Any change to the book or the absences withdraws the proposal, and puts the sheets on hold or clears them. Only `PUBLISH` lifts a hold. That the hold or the new sheet then reaches a performer's screen is only tested.
 
 **Connections** (src/talk.stet, src/sign_in.stet, src/main.stet).
 - Nothing is saved except by a command, on a connection that signed in with a token from the captains' list. A command isn't answered with `OK` unless the store has said that it's saved, and no reply is held back while a later command is being saved.
-- A performer is sent only their own sheet, or a refusal. Neither depends on anyone else's sheet or absence, on the proposal, or on the book beyond its listing them. Their own sheet does name the people that they cover, partner or hand a duty to. This says nothing of timing, or of the two fixed lines that can close a connection.
+- A performer is sent only their own sheet, or a refusal. Their own is the one for the name on their token, even if a newcomer has since taken that name. It names the people that they cover, partner or hand a duty to, but shows nothing else of other sheets, absences, the proposal or the book. The proof leaves out how long a reply takes, and the two notices that the server is full or a line is too long.
 
-The proofs take the libraries' word for storing rows and matching tokens. "Accepted" and "never refused" are about the console's own rules: a command can still fail with the disk, or by a panic, as it would if the planner had a bug. What holds after every command is proved from an empty store, and isn't tested of data that's loaded at startup.
+The proofs take the libraries' word for storing rows and matching tokens. "Accepted" and "never refused" are about the console's own rules: a command can still fail with the disk, or by a panic, as it would if the planner had a bug. The proofs assume that the data began empty and was changed only by this program's commands. Saved data isn't checked against these rules at startup.
 
 ## What's only tested
 
 - **That the planner finds cover when there is some, and obeys each `GIVE` and `CUT`.** On small shows it's compared with every possible plan, with and without those rulings, and with and without moments. On large ones its effort is limited, and where it gave up, `REVIEW` says "not every reshuffle was tried", so try `WHO` and `GIVE`. It doesn't promise the fewest cuts overall, and an entrance with hundreds of moments may need a `NIGHT` to go back to its usual performer.
-- **The wording and order of a sheet's lines, including which entrance they name, and printing them.** On random evenings, tests compare each sheet with a plain version, and rebuild the show from the sheets' words.
+- **What a sheet's lines say, their order, and printing them.** On random evenings, tests compare each sheet with a plain version, and rebuild the show from the sheets' words.
 - That a performer is sent their sheet on signing in, and again when it changes.
 - That strangers can't keep a captain out, and that only wrong tokens count against an address.
 - Reading the tokens, when `GIVE` and `UNDO` are accepted, and the captain's reviews.
 - Which refusal `REPLACE` gives, that the newcomer is in, and that the leaver's sheet is gone.
-- Parsing, except that only `CUT duty` is read as a cut, and the book's other edits and its limits.
+- Reading commands, the book's edits other than `REPLACE`, and the book's limits.
 - That several consoles can act at once, and that a confirmed change survives a crash or a power failure.
 - That data from before there were moments still opens. Back it up first, since the older program can't read what this one saves.
