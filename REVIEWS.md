@@ -42,3 +42,58 @@ Each is named in README.md or NOTES.md, and was tried.
 5. **A leaver's token reads the sheet of a later performer with that name.** After `REPLACE finn hal` and `REPLACE eli finn`, the first Finn's token signs in as the second.
 6. **`UNDO` of a published cut puts nothing on hold.** The captain's reply has the duty `as usual` and the proposal `ready`, while the performer's sheet still says `SKIP`, until the next `PUBLISH`.
 7. **An entrance with very many moments stays with its cover,** with no warning, after its performer is back. That was seen with 1,999 moments. With 1,000, it went back to a newcomer after `REPLACE`. A real show is unlikely to meet this.
+
+## 2027-01-08, at d9e5893
+
+A second look at the same code, where the review above didn't go. One more bug was found. No unsafe plan, wrong sheet, panic or lost change was seen.
+
+### What was tried, on the built server
+- Evenings where some come back while others stay out: 800 generated ones, checking whether each recast duty could go back at no cost.
+- About 1,500 `GIVE`s with no other ruling, on shows of 40 scenes. Each that `WHO` showed as free was accepted, and none was blamed on an earlier `GIVE`.
+- 70 performers' connections, and one that never reads, while three captains publish and mark absences at once. After each of 300 rounds, every screen had the latest sheet.
+- A full book with 32-letter names, 500-byte notes and 100 pairs for each lift, then 12 `REPLACE`s, a kill and a restart. The slowest command took 0.5 s, and the restart 1.6 s.
+- A write that fails at a file size limit, a data folder that's moved, swapped or deleted while in use, one reached through a link, and `REPLACE` on data from before moments.
+- Malformed token lists, huge numbers, emoji and Persian in a title, a line left unfinished, and a shutdown with performers signed in.
+
+### Bug 1: while someone else is out, a dancer who's in doesn't get their own duty back
+Load the demo into an empty server, and send this with README.md's `console`. It's README.md's toast, with Sam also knowing Eli's solo. Dev is out, and Eli is marked out and then comes back.
+
+    console <<END
+    LOGIN replace-this-token-1
+    MOMENT LINE toast tavern 6:10-6:15 essential dev Raise the mug
+    KNOWS eli DUTY toast
+    KNOWS sam DUTY hornpipe-1
+    OUT dev
+    PROPOSE
+    CUT hornpipe-2
+    CUT table-toss
+    OUT eli
+    PROPOSE
+    IN eli
+    PROPOSE
+    REVIEW tavern
+    PUBLISH 5
+    SHEET eli
+    QUIT
+    END
+
+**The right answer.** Eli does the solo, `hornpipe-1`, and says the toast from it. That was proposal 3, which had the same absences and rulings. NOTES.md says that a proposal keeps its covers where it can, "but gives duties back to their usual performers when that's possible". It lets a performer who's in lose a duty "when that frees them to cover another", and Eli covers nothing.
+
+**What it did.** Proposal 5 is `ready`, with `hornpipe-1: eli -> sam` and `toast: dev -> sam`, and no "not every reshuffle was tried". Eli has nothing to do in the tavern, and is told:
+
+    SKIP    5:40-7:30 entrance hornpipe-1 (tavern): it goes to sam
+
+Another `PROPOSE` changes nothing. `GIVE hornpipe-1 eli` puts both duties right, and costs nothing. The plan is safe, but the wrong dancer does the solo.
+
+It shows in other ways too:
+- **After `UNDO`.** In place of the four lines from `OUT eli`, send `GIVE toast sam` and `UNDO toast`. Sam keeps Eli's solo.
+- **Without moments.** Ana, Bex and Cleo each have one entrance at the same time, and only Bex's is optional. Sam knows all three tracks, and Bex knows Ana's. After `OUT ana cleo`, `PROPOSE`, `IN cleo` and `PROPOSE`, Bex does Ana's and Sam does Bex's. With just `OUT ana`, Sam does Ana's and Bex's track is as usual.
+
+Unlike the first review's bug, it's common, and happens in tiny shows with every crossing timed. Generated shows had eight dancers, eight scenes and one or two swings. With three out and then one back, 115 of 400 had a duty that could go back to its performer with nothing left open and nobody else losing their own. With two out and nobody coming back, 11 of 400 did.
+
+### Gaps, for the owner to decide
+Each was tried. The seven above weren't tried again.
+1. **A cut can outlast the absences that caused it.** In the show without moments above, send `OUT ana cleo`, `PROPOSE`, `CUT` of Bex's entrance, `IN ana cleo` and `PROPOSE`. With nobody out, it's `ready` with `1 cut`, and Bex is told to `SKIP`. NOTES.md has `IN` withdraw only the rulings on that performer's own duties.
+2. **`UNDO` of a `GIVE` doesn't bring back the earlier plan.** In the demo with Ana, Bex and Dev out, `GIVE fishwife-1 cleo` leaves Cleo's own `fishwife-3` as `TO CUT`. After `UNDO fishwife-1` it's still so, since covers are kept. A captain can't try a `GIVE` just to see what it costs.
+3. **An unfinished line closes a signed-in connection after a minute, with no message.** A performer's client that sent one space and no newline was dropped, and missed the next `HOLD`. A captain's is dropped too. NOTES.md gives that minute only for `LOGIN`. Clients that send whole lines aren't affected.
+4. **A token with a space in it can never sign in.** With `CAPTAIN_TOKENS='kim:correct horse battery staple'` the server starts, and `LOGIN` with that token gets `ERR denied begin with LOGIN token`.
