@@ -400,3 +400,33 @@ test "a moment that was given is left open when its performer's only way on is c
   expect send(edit state, "CUT waltz-2")
     .contains("UNCOVERED 1:10-1:20 line toast: ann (given to bea, which no longer works)")
 }
+
+// ## Putting the show back
+
+// Nobody can cross backstage, so no duty can go back to its performer without many others.
+fn rounds() -> State {
+  var state = State.new(), names = ["ana", "bex", "cleo", "sam"]
+  for name in names { send_all(edit state, "PERFORMER {name}") }
+  for name in names {
+    for track in names[..3] { send_all(edit state, "KNOWS {name} TRACK {track}") }
+  }
+
+  send_all(edit state, "PLACE left\nPLACE right\nPLACE bridge\nCOSTUME c 0:10 0:10\nSCENE s")
+  for round in 0..16 {
+    minute = 4 * round
+    send_all(edit state, """
+      ENTRANCE ana{round}-0 s {minute + 2}:15-{minute + 3}:45 optional ana c bridge bridge
+      ENTRANCE bex{round}-1 s {minute}:30-{minute + 1}:00 essential bex c right left
+      ENTRANCE bex{round}-2 s {minute + 2}:30-{minute + 3}:15 optional bex c left right
+      ENTRANCE cleo{round}-3 s {minute + 1}:45-{minute + 2}:00 essential cleo c bridge bridge
+      """)
+  }
+
+  state
+}
+
+test "a show that one GIVE recast from end to end is as usual once that's withdrawn" {
+  var state = rounds()
+  send_all(edit state, "PROPOSE\nGIVE ana0-0 bex\nPROPOSE\nUNDO ana0-0")
+  expect send(edit state, "REVIEW") == "  s: 64 as usual\nOK proposal 4: ready"
+}

@@ -1,0 +1,23 @@
+#!/usr/bin/env python3
+"""Gives back an entrance that has as many moments as the book holds."""
+import os
+import sys
+
+sys.dont_write_bytecode = True
+from largest import DUTIES, clock, run
+
+
+def evening(send):
+    for line in ["PERFORMER ana", "PERFORMER sam", "KNOWS sam TRACK ana", "PLACE left",
+                 "COSTUME c 0:10 0:10", "SCENE s", "ENTRANCE solo s 0:00-40:00 essential ana c left left"]:
+        send(line)
+    for second in range(DUTIES - 1):
+        send(f"MOMENT LINE m{second} s {clock(second)}-{clock(second + 1)} essential ana")
+
+    for line, tally in [("OUT ana", "recast"), ("IN ana", "as usual")]:
+        send(line)
+        overview = send("PROPOSE")
+        assert overview[0] == f"  s: 2000 {tally}\n", (line, overview)
+
+
+run(int(os.environ["PORT"]), evening)
