@@ -89,6 +89,12 @@ pub fn run(edit state: State, command: Command) -> Reply {
       and state.night.has_sheets_of(was.book.show(), was.night.split.plan)
   }
 
+  // With nobody out and no rulings, a usual show that's safe is proposed as it's written.
+  claim if succeeds and was.book.is_valid() and state.night.is_ordinary(was.book.show()) {
+    state.night.proposal_number == was.night.proposal_number
+      or was.book.show().is_usual(state.night.split.plan)
+  }
+
   // PROPOSE is never refused.
   claim if command is :propose { succeeds and state.night.is_proposal_current }
 

@@ -106,8 +106,19 @@ pub fn Night.mark_in(edit self, show: Show, performer: Name) {
 
 // ## Proposals
 
+// Whether nothing calls for a change: nobody is out, there are no rulings, and the usual show is
+// safe.
+pub spec fn Night.is_ordinary(self, show: Show) -> Bool {
+  @absent.is_empty() and @rulings.is_empty() and any usual: Plan {
+    show.is_usual(usual) and safety.is_safe(show, @absent, usual)
+  }
+}
+
 pub fn Night.propose(edit self, show: Show) {
   claim safety.is_safe(show, @absent, @split.plan)
+  claim if show.is_in_running_order() and show.has_distinct_duties() and @is_ordinary(show) {
+    show.is_usual(@split.plan)
+  }
 
   split = planner.propose(show, @absent, @split.plan, @rulings)
   safety.insist(show, @absent, split.plan)
