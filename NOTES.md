@@ -19,6 +19,7 @@
 12. Whoever gains or loses a moment, or does it with a new partner or from a new entrance, is told on their sheet.
 13. Replacing someone loses no duty, and leaves everyone else's usual track with the same duties.
 14. Once someone is replaced, nothing in the book names them as a performer.
+15. With nobody out and no rulings, a usual show that's safe is proposed as it's written.
 
 ## Other rules
 - A turnaround takes the old costume's time off, plus the new one's time on, plus the crossing. Exactly that much time is enough, and nothing is needed before a performer's first duty.

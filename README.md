@@ -143,6 +143,9 @@ These rules are about commands as the console has read them, and the book as it'
 - A performer is out from their `OUT` until their `IN` or the next night, or until they're dropped or replaced.
 - A pair is cleared for a lift only by a `CLEAR` that names them and that lift, and `UNCLEAR` ends that.
 
+**Putting the show back** (src/commands.stet, src/night.stet).
+- With nobody out and no rulings, if the usual show is safe, every new proposal is the usual show.
+
 **Replacing someone** (src/book.stet, src/commands.stet, src/state.stet).
 - `REPLACE` is accepted if and only if the leaver is in the company and the newcomer isn't.
 - No duty is lost or added, everyone else's usual track keeps the same duties, and the leaver is no longer in the company, a usual cast, a cleared pair, or any list of who knows what.

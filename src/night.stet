@@ -120,11 +120,22 @@ pub fn Night.propose(edit self, show: Show) {
     show.is_usual(@split.plan)
   }
 
-  split = planner.propose(show, @absent, @split.plan, @rulings)
+  split = @usual_split(show) else planner.propose(show, @absent, @split.plan, @rulings)
   safety.insist(show, @absent, split.plan)
   @split = split
   @proposal_number += 1
   @is_proposal_current = true
+}
+
+// The planner works from the last plan, and may not find its way back to the usual one.
+fn Night.usual_split(self, show: Show) -> Split? {
+  claim if show.is_in_running_order() and show.has_distinct_duties() and @is_ordinary(show) {
+    result is some(split) and show.is_usual(split.plan)
+  }
+
+  if not (@absent.is_empty() and @rulings.is_empty()) { return none }
+  plan = show.usual_plan()
+  if safety.passes(show, @absent, plan) { Split { plan } } else { none }
 }
 
 pub fn Night.check_proposal_is_current(self) {
