@@ -131,3 +131,22 @@ fn random_numbers(edit rng: random.Rng, count: Int) -> Text {
 pub fn random_show(edit rng: random.Rng, count: Int, has_moments: Bool) -> Text {
   if has_moments { random_numbers(edit rng, count) } else { random_duties(edit rng, count) }
 }
+
+// Three dancers who are on at once, and a swing. dev has nothing to do.
+pub const trio = """
+  PERFORMER ana
+  PERFORMER bex
+  PERFORMER cleo
+  PERFORMER dev
+  PERFORMER sam
+  PLACE left
+  COSTUME c 0:10 0:10
+  SCENE s
+  ENTRANCE ana-1 s 0:00-1:00 essential ana c left left
+  ENTRANCE bex-1 s 0:00-1:00 optional bex c left left
+  ENTRANCE cleo-1 s 0:00-1:00 essential cleo c left left
+  KNOWS sam TRACK ana
+  KNOWS sam TRACK bex
+  KNOWS sam TRACK cleo
+  KNOWS bex TRACK ana
+  """

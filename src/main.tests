@@ -594,3 +594,40 @@ test "whatever fails, a track is handed over whole or not at all, and once confi
     expect send("wings", "SHEET sam").starts_with("  HOLD") == is_replaced
   })
 }
+
+// ## Putting the show back
+
+fn expect_eli_has_his_solo_and_the_toast() {
+  review = ask("REVIEW tavern")
+  expect review.contains("as usual  5:40-7:30 entrance hornpipe-1: eli\n")
+  expect review.contains("toast: dev -> eli\n")
+}
+
+test "a dancer who's back does his solo, and the line that the swing was covering from it" {
+  with_server(() => {
+    open_console("desk")
+    expect not send("desk", demo).contains("ERR ")
+    overview = ask("""
+      MOMENT LINE toast tavern 6:10-6:15 essential dev Raise the mug
+      KNOWS eli DUTY toast
+      KNOWS sam DUTY hornpipe-1
+      OUT dev
+      PROPOSE
+      CUT hornpipe-2
+      CUT table-toss
+      OUT eli
+      PROPOSE
+      IN eli
+      PROPOSE
+      """)
+    expect overview.ends_with("OK proposal 5: ready")
+    expect_eli_has_his_solo_and_the_toast()
+    expect ask("PUBLISH 5\nSHEET eli") == """
+        COVER   6:10-6:15 line toast (tavern) for dev, during hornpipe-1: Raise the mug
+      OK eli, first-night: plan 5
+      """
+
+    _ = ask("GIVE toast sam\nPROPOSE\nUNDO toast")
+    expect_eli_has_his_solo_and_the_toast()
+  })
+}

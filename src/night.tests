@@ -1,4 +1,4 @@
-import ./helpers { company_with, send, send_all }
+import ./helpers { company_with, send, send_all, trio }
 import ./state { State }
 
 fn ball() -> State {
@@ -429,4 +429,16 @@ test "a show that one GIVE recast from end to end is as usual once that's withdr
   var state = rounds()
   send_all(edit state, "PROPOSE\nGIVE ana0-0 bex\nPROPOSE\nUNDO ana0-0")
   expect send(edit state, "REVIEW") == "  s: 64 as usual\nOK proposal 4: ready"
+}
+
+fn trio_with(script: Str) -> State {
+  var state = State.new()
+  send_all(edit state, "{trio}\n{script}")
+  state
+}
+
+test "a dancer who was covering has her own entrance back once the swing is free" {
+  var state = trio_with("OUT ana cleo\nPROPOSE\nIN cleo")
+  expect send(edit state, "PROPOSE") == "  s: 2 as usual, 1 recast\nOK proposal 2: ready"
+  expect send(edit state, "REVIEW s").contains("ana-1: ana -> sam\n")
 }
