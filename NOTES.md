@@ -28,7 +28,8 @@
 - A clearance is for one lift, one base and one flyer, and counts as knowing that lift. The usual pair needs one too.
 - A performer who is in may lose a duty of their own, when that frees them to cover another.
 - The book accepts a usual track that's impossible, as one may be at a new venue. The proposal then splits it.
-- A proposal starts from the one before and keeps its covers where it can, but gives duties back to their usual performers when that's possible. Of those who are free, a spare is asked first.
+- A proposal starts from the one before and keeps its covers where it can. Of those who are free, a spare is asked first.
+- A lift that's handed over to give a duty back keeps one of its pair if it can, and always keeps anyone whose own lift it is.
 - A `GIVE` outranks essential duties, which outrank optional ones. So it can leave an essential duty uncovered, which stops publishing. It's refused if it can't be fitted in with an earlier `GIVE`.
 - A `GIVE` that stops working, after an edit to the book or a `CUT`, leaves its duty open until the captain withdraws or replaces it, even if someone else could cover.
 - An optional duty can be cut even if someone could do it.

@@ -71,6 +71,12 @@ Dev's spot is cut, so Eli picks up the line from their own:
 
 Someone is *on* for a moment if tonight they have one entrance, in the same scene, that lasts for the whole of it. If nobody who's on can do it, a proposal may bring someone on by giving them an entrance that they know, and `GIVE` does the same. Someone who does their own moment from an entrance that isn't usually theirs gets a `KEEP` line on their sheet.
 
+## When someone comes back
+
+In every proposal, a duty goes to its usual cast if they can do it once whatever is in the way has been handed to people who are then free for it. That means the covers that they're doing, the moments that were done from an entrance that changes hands, and anything that the duty's cover could no longer cross to. It never leaves a duty newly open, breaks a ruling or costs anyone a duty of their own, and other covers stay where they can.
+
+**Longer reshuffles may not be found,** such as one where someone has to give up a second cover to take the first, or has to be brought on in another performer's entrance to get a moment back. `GIVE` searches for those.
+
 ## When someone leaves
 
 `REPLACE` hands their whole track to a newcomer. Whoever covered it still does, and the newcomer is in tonight. Each `GIVE` and `CUT` of its duties is withdrawn, and so is anything that was given to the leaver.
@@ -165,7 +171,8 @@ The proofs take the libraries' word for storing rows and matching tokens. "Accep
 
 ## What's only tested
 
-- **That the planner finds cover when there is some, and obeys each `GIVE` and `CUT`.** On small shows it's compared with every possible plan, with and without those rulings, and with and without moments. On large ones its effort is limited, and where it gave up, `REVIEW` says "not every reshuffle was tried", so try `WHO` and `GIVE`. It doesn't promise the fewest cuts overall, and an entrance with hundreds of moments may need a `NIGHT` to go back to its usual performer.
+- **That the planner finds cover when there is some, and obeys each `GIVE` and `CUT`.** On small shows it's compared with every possible plan, with and without those rulings, and with and without moments. On large ones its effort is limited, and where it gave up, `REVIEW` says "not every reshuffle was tried", so try `WHO` and `GIVE`. It doesn't promise the fewest cuts overall.
+- **That a duty goes back to its usual cast while others are out or there are rulings,** and that this harms nobody. On small shows that's also compared with every possible plan. Its effort is limited too, and a recast duty that it gave up on is marked in the same way.
 - **What a sheet's lines say, their order, and printing them.** On random evenings, tests compare each sheet with a plain version, and rebuild the show from the sheets' words.
 - That a performer is sent their sheet on signing in, and again when it changes.
 - That strangers can't keep a captain out, and that only wrong tokens count against an address.

@@ -17,6 +17,9 @@ pub data Call { duty: Int, part: Int }
 // A performer can't get from one call to their next, or has two moments at once.
 pub data Clash { performer: Name, first: Call, second: Call }
 
+// How a search of the board ends.
+pub type Outcome = found | impossible | gave_up
+
 pub type Board {
   pub readonly show: read Show,
   pub readonly choices: [List<Choice>],
@@ -80,6 +83,24 @@ pub fn Move.cast(self, choices: [List<Choice>]) -> [Name] {
 // The move that would leave a duty as it is.
 pub fn Board.current(self, duty: Int) -> Move { Move { duty, choice: @chosen[duty] } }
 
+// The move that gives a duty its usual cast, if it may have them tonight.
+pub fn Board.usual(self, duty: Int) -> Move? {
+  Move { duty, choice: try @choices[duty].find_where(choice => choice.cost == 0) }
+}
+
+// Whether a duty is open or recast, though its usual cast may have it tonight.
+pub fn Board.is_away(self, duty: Int) -> Bool {
+  @usual(duty) is some(usual) and usual != @current(duty)
+}
+
+pub fn Board.duties_where(self, test: fn(Int) -> Bool) -> List<Int> {
+  List.filled_by(@chosen.size, duty => duty).filter(duty => test(duty))
+}
+
+pub fn Board.cost(self, move: Move) -> Int {
+  @choices[move.duty][move.choice else return Int.max_value()].cost
+}
+
 pub fn Board.is_moment(self, duty: Int) -> Bool { @show.duties[duty].is_moment() }
 
 // Returns the move that undoes this one.
@@ -120,7 +141,7 @@ pub fn Board.clash_near(self, undo: Move) -> Clash? {
   none
 }
 
-pub fn Board.can_follow(self, first: Call, second: Call) -> Bool {
+fn Board.can_follow(self, first: Call, second: Call) -> Bool {
   earlier = @show.duties[first.duty]
   later = @show.duties[second.duty]
   gap = later.span.start - earlier.span.end
@@ -128,6 +149,20 @@ pub fn Board.can_follow(self, first: Call, second: Call) -> Bool {
   gap >= 0
     and @show.turnaround(earlier.stagings[first.part], later.stagings[second.part]) is some(needed)
     and needed <= gap
+}
+
+// Whether a duty comes wholly between the two calls of a clash, and isn't a moment.
+pub fn Board.lies_within(self, clash: Clash, duty: Int) -> Bool {
+  clash.first.duty < duty < clash.second.duty
+    and not @is_moment(duty)
+    and @show.duties[duty].span.start >= @show.duties[clash.first.duty].span.end
+    and @show.duties[duty].span.end <= @show.duties[clash.second.duty].span.start
+}
+
+// Whether a move gives the performer of a clash a call that they can get to from its first.
+pub fn Board.leads_on(self, clash: Clash, move: Move) -> Bool {
+  move.cast(@choices).find(clash.performer) is some(part)
+    and @can_follow(clash.first, Call { duty: move.duty, part })
 }
 
 // The moments that a move may have left someone off stage for, given its undo.

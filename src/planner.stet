@@ -4,7 +4,8 @@
 // it with another move, and so on. Shorter chains of moves are tried first, so few people are
 // disturbed. Every way to mend a clash is tried, so a search that finishes has missed nothing.
 // Once there's no clash, it does the same for each moment that someone isn't on for.
-import ./board { Board, Call, Choice, Clash, Move, Rank }
+import ./board { Board, Choice, Clash, Move, Outcome, Rank }
+import ./hand_back
 import ./show { Cast, Duty, Name, Plan, Show }
 
 // The work that one pass over the open duties may do, in calls and choices that it looks at. The
@@ -16,7 +17,7 @@ pub type Ruling = give(Cast) | cut
 
 pub data Split {
   plan: Plan = Plan {},
-  gave_up_on: Set<Name> = Set(),  // open duties for which a longer search might find cover
+  gave_up_on: Set<Name> = Set(),  // duties that a longer search might cover, or give back
 }
 
 // A search either covers a duty by any moves, or returns one to its usual cast by moves that all do
@@ -37,19 +38,17 @@ pub fn propose(
   })
 
   ranks = show.duties.map(duty => rank_of(duty, rulings.get(duty.name)))
-  var board = Board(show, choices, ranks, earlier), gave_up_on = Set<Name>()
+  var board = Board(show, choices, ranks, earlier), left_open = List<Int>()
 
   restore(edit board, effort)
-  for rank in reverse Rank.all {
-    gave_up_on.extend(run_pass(edit board, :cover(rank), effort))
-  }
+  for rank in reverse Rank.all { left_open.append(pursue(edit board, :cover(rank), effort)) }
 
   // A later move may have made an earlier one unnecessary.
-  restore(edit board, effort)
+  left_recast = give_back(edit board, effort)
 
-  plan = board.plan()
-  gave_up_on.retain(name => not plan.casts.has(name))
-  Split { plan, gave_up_on }
+  gave_up_on = left_open.filter(duty => board.chosen[duty] is none)
+    + left_recast.filter(duty => board.chosen[duty] is not none)
+  Split { plan: board.plan(), gave_up_on: Set.of(gave_up_on.map(duty => show.duties[duty].name)) }
 }
 
 fn obeys(ruling: Ruling?, cast: [Name]) -> Bool {
@@ -85,20 +84,47 @@ fn choices_for(show: Show, absent: Set<Name>, spares: Set<Name>, duty: Duty) -> 
 
 // An entrance takes its moments back with it, so it needs their shares of the effort too.
 fn restore(edit board: Board, effort: Int) {
-  for moments in [false, true] { _ = run_pass(edit board, :restore(moments), effort) }
+  for moments in [false, true] { _ = pursue(edit board, :restore(moments), effort) }
 }
 
-// Searches for each duty that the goal applies to, and returns those that it gave up on. Each gets
-// an even share of the effort that's left, so a hopeless one can't starve the rest.
-fn run_pass(edit board: Board, goal: Goal, effort: Int) -> List<Name> {
-  duties = List.filled_by(board.ranks.size, at => at).filter(at => is_wanted(board, goal, at))
-  var effort_left = effort, gave_up_on = List<Name>()
-  for done, duty in duties {
-    if not is_wanted(board, goal, duty) { continue }
-    share = effort_left / (duties.size - done)
+// Gives back every duty that can go back, and returns those that it gave up on. One's return may
+// clear the way for another's. Each round but the last leaves fewer away, so this ends.
+fn give_back(edit board: Board, effort: Int) -> List<Int> {
+  restore(edit board, effort)
+  loop {
+    away = board.duties_where(duty => board.is_away(duty))
+
+    // Most need far less than their share, so the few that need more get a pass to themselves.
+    hard = run_pass(edit board, away, effort, hand_back.run)
+    gave_up_on = run_pass(edit board, hard, effort, hand_back.run)
+    if away.all(duty => board.is_away(duty)) { return gave_up_on }
+  }
+}
+
+fn pursue(edit board: Board, goal: Goal, effort: Int) -> List<Int> {
+  duties = board.duties_where(duty => is_wanted(board, goal, duty))
+  run_pass(edit board, duties, effort, (current, duty, share) => {
+    if not is_wanted(current, goal, duty) { return (:found, share) }
     var search = Search { goal, effort_left: share }
-    if search.run(edit board, duty) is :gave_up { gave_up_on.push(board.show.duties[duty].name) }
-    effort_left -= share - search.effort_left
+    outcome = search.run(edit current, duty)
+    (outcome, search.effort_left)
+  })
+}
+
+// Searches for each duty, and returns those that it gave up on. Each gets an even share of the
+// effort that's left, so a hopeless one can't starve the rest.
+fn run_pass(
+  edit board: Board,
+  duties: [Int],
+  effort: Int,
+  search: fn(edit Board, Int, Int) -> (Outcome, Int),
+) -> List<Int> {
+  var effort_left = effort, gave_up_on = List<Int>()
+  for done, duty in duties {
+    share = effort_left / (duties.size - done)
+    (outcome, unused) = search(edit board, duty, share)
+    if outcome is :gave_up { gave_up_on.push(duty) }
+    effort_left -= share - unused
   }
 
   gave_up_on
@@ -107,9 +133,7 @@ fn run_pass(edit board: Board, goal: Goal, effort: Int) -> List<Name> {
 fn is_wanted(board: Board, goal: Goal, duty: Int) -> Bool {
   match goal {
     :cover(rank) => board.ranks[duty] == rank and board.chosen[duty] is none
-    :restore(moments) => board.is_moment(duty) == moments
-      and board.choices[duty].find_where(choice => choice.cost == 0) is some(usual)
-      and board.chosen[duty] != usual
+    :restore(moments) => board.is_moment(duty) == moments and board.is_away(duty)
   }
 }
 
@@ -122,8 +146,6 @@ type Search {
   ways_on: List<Int> = [],
   troubled: Set<Int> = Set(),  // moments that have needed mending since they were last handed over
 }
-
-type Outcome = found | impossible | gave_up
 
 // The board is left as it was unless a chain is found.
 fn Search.run(edit self, edit board: Board, duty: Int) -> Outcome {
@@ -141,7 +163,7 @@ fn Search.run(edit self, edit board: Board, duty: Int) -> Outcome {
 
 // Returns true if one of these moves begins a chain that leaves no clash.
 fn Search.try_each(edit self, edit board: Board, take moves: List<Move>, max_recasts: Int) -> Bool {
-  moves.sort_by(move => cost_of(board, move))
+  moves.sort_by(move => board.cost(move))
   for move in moves {
     if @effort_left <= 0 {
       @was_cut_short = true
@@ -158,10 +180,6 @@ fn Search.try_each(edit self, edit board: Board, take moves: List<Move>, max_rec
   }
 
   false
-}
-
-fn cost_of(board: Board, move: Move) -> Int {
-  board.choices[move.duty][move.choice else return Int.max_value()].cost
 }
 
 // Dropping a lesser duty doesn't count toward a chain's length. There are few ways to do it, and
@@ -196,16 +214,10 @@ fn Search.find_clash(edit self, board: Board) -> Clash? {
 fn Search.remedies(edit self, board: Board, clash: Clash) -> List<Move> {
   var moves = @moves_of(board, clash.first.duty)
   moves.append(@moves_of(board, clash.second.duty))
-  deadline = board.show.duties[clash.second.duty].span.start
-  free_from = board.show.duties[clash.first.duty].span.end
   for duty in clash.first.duty + 1..clash.second.duty {
     @effort_left -= 1
-    span = board.show.duties[duty].span
-    if board.is_moment(duty) or span.start < free_from or span.end > deadline { continue }
-    for move in @moves_of(board, duty) {
-      part = move.cast(board.choices).find(clash.performer) else continue
-      if board.can_follow(clash.first, Call { duty, part }) { moves.push(move) }
-    }
+    if not board.lies_within(clash, duty) { continue }
+    moves.append(@moves_of(board, duty).filter(move => board.leads_on(clash, move)))
   }
 
   moves
@@ -265,8 +277,8 @@ fn Search.mend_moments(edit self, edit board: Board, max_recasts: Int) -> Bool {
   // No duty depends on a moment, so nothing else could do better than dropping it.
   if @drop_of(board, moment) is some(drop) { return @try_each(edit board, [drop], max_recasts) }
 
-  handovers = @moves_of(board, moment)
-    .sorted_by(move => (board.offstage(move) is not none, cost_of(board, move)))
+  handovers =
+    @moves_of(board, moment).sorted_by(move => (board.offstage(move) is not none, board.cost(move)))
   for handover in handovers {
     @troubled.swap_remove(moment)
     if @try_each(edit board, [handover], max_recasts + 1) { return true }
