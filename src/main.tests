@@ -1,6 +1,7 @@
 // These tests run the real main on a simulated network, disk and clock.
 import tasks
 import server/scenarios { checkpoint, power_loss, send_sigterm, set_disk_fault, start, write_bytes }
+import ./helpers { trio }
 
 with scenarios
 
@@ -332,6 +333,13 @@ fn ask(script: Str) -> Text {
   response
 }
 
+fn restart() {
+  power_loss()
+  start([])
+  scenarios.close("desk")
+  open_console("desk")
+}
+
 fn publish_latest() -> Text {
   (_, some(verdict)) = ask("REVIEW").cut_text("OK proposal ") else panic("there's no proposal")
   send("desk", "PUBLISH {verdict.cut(':').0}")
@@ -370,10 +378,7 @@ fn pass_moments_to_a_dancer_who_is_on() {
 fn publish_moments_and_restart() {
   _ = ask("CUT table-toss")
   expect publish_latest().starts_with("OK")
-  power_loss()
-  start([])
-  scenarios.close("desk")
-  open_console("desk")
+  restart()
   expect ask("SHEET eli").contains("""
       COVER   6:10-6:15 line toast (tavern) for dev, during hornpipe-1: Raise the mug
       COVER   7:00-7:10 lift jig (tavern) for dev, lifting cleo, during hornpipe-1
@@ -504,10 +509,7 @@ fn refuse_bad_replacements() {
 
 fn replace_someone_who_is_out_and_restart() {
   _ = ask("CUT tankards\nREPLACE hal ivy")
-  power_loss()
-  start([])
-  scenarios.close("desk")
-  open_console("desk")
+  restart()
   expect ask("STATUS").starts_with("  out: nobody\n  proposal: none\n")
   expect ask("SHEET sam").starts_with("  HOLD")
   expect send("desk", "SHEET hal").starts_with("ERR missing")
@@ -629,5 +631,35 @@ test "a dancer who's back does his solo, and the line that the swing was coverin
 
     _ = ask("GIVE toast sam\nPROPOSE\nUNDO toast")
     expect_eli_has_his_solo_and_the_toast()
+  })
+}
+
+test "a cut that absences forced is withdrawn when they end, even after a restart" {
+  with_server(() => {
+    open_console("desk")
+    expect ask("{trio}\nOUT ana cleo\nPROPOSE\nREVIEW s")
+      .contains("TO CUT    0:00-1:00 entrance bex-1")
+    _ = ask("CUT bex-1\nCUT bex-1")
+    restart()
+    expect ask("IN ana cleo\nPROPOSE") == "  s: 3 as usual\nOK proposal 4: ready"
+    expect send("desk", "UNDO bex-1").starts_with("ERR missing")
+    expect ask("PUBLISH 4\nSHEET bex").starts_with("  Your track is as usual.\nOK")
+  })
+}
+
+fn propose_with_three_out() {
+  open_console("desk")
+  expect not send("desk", demo).contains("ERR ")
+  expect ask("OUT ana bex dev\nPROPOSE").ends_with("3 TO CUT")
+}
+
+test "someone else's return leaves a cut that was chosen, and one whose cast are still out" {
+  with_server(() => {
+    propose_with_three_out()
+    _ = ask("CUT fishwife-2\nCUT hornpipe-2\nCUT table-toss\nCUT hornpipe-3\nIN ana")
+    expect ask("PROPOSE").ends_with("ready")
+    lines = ask("REVIEW quay").lines() + ask("REVIEW tavern").lines()
+    expect lines.filter(line => line.starts_with("  cut ")).map(line => line.words().list()[3])
+      == ["fishwife-2:", "hornpipe-2:", "hornpipe-3:", "table-toss:"]
   })
 }

@@ -442,3 +442,15 @@ test "a dancer who was covering has her own entrance back once the swing is free
   expect send(edit state, "PROPOSE") == "  s: 2 as usual, 1 recast\nOK proposal 2: ready"
   expect send(edit state, "REVIEW s").contains("ana-1: ana -> sam\n")
 }
+
+test "a forced cut is asked for again when someone comes back, but not if they were already in" {
+  var state = trio_with("OUT ana cleo dev\nPROPOSE\nCUT bex-1\nIN dev")
+  expect send(edit state, "PROPOSE").starts_with("  s: 2 recast, 1 TO CUT\n")
+  send_all(edit state, "CUT bex-1\nIN dev")
+  expect send(edit state, "PROPOSE").starts_with("  s: 2 recast, 1 cut\n")
+}
+
+test "a forced cut outlasts the replacing of someone who was out" {
+  var state = trio_with("OUT ana cleo\nPROPOSE\nCUT bex-1\nREPLACE ana zoe")
+  expect send(edit state, "PROPOSE").starts_with("  s: 1 as usual, 1 recast, 1 cut\n")
+}
