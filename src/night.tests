@@ -1,4 +1,5 @@
-import ./helpers { company_with, send, send_all, trio }
+import random
+import ./helpers { company_with, pick, random_show, send, send_all, trio }
 import ./state { State }
 
 fn ball() -> State {
@@ -453,4 +454,68 @@ test "a forced cut is asked for again when someone comes back, but not if they w
 test "a forced cut outlasts the replacing of someone who was out" {
   var state = trio_with("OUT ana cleo\nPROPOSE\nCUT bex-1\nREPLACE ana zoe")
   expect send(edit state, "PROPOSE").starts_with("  s: 1 as usual, 1 recast, 1 cut\n")
+}
+
+const everyone = "ann bea cal sam zoe"
+
+// Mostly absences and rulings, among duties called d0 to d5.
+fn random_line(edit rng: random.Rng, state: State) -> Text {
+  if not state.night.is_proposal_current and rng.below(4) > 0 { return "PROPOSE" }
+  duty = "d{rng.below(6)}"
+  one = pick(edit rng, everyone)
+  other = pick(edit rng, everyone)
+  match rng.below(24) {
+    0..=3 => "OUT {one}"
+    4..=7 => "IN {one} {other}"
+    8..=13 => "CUT {duty}"
+    14..=17 => "GIVE {duty} {one}"
+    18 => "GIVE {duty} {one} {other}"
+    19 => "UNDO {duty}"
+    20 => "REPLACE {one} {other}"
+    21 => "PUBLISH {state.night.proposal_number}"
+    22 => "KNOWS {one} TRACK {other}"
+    else => "NIGHT {pick(edit rng, "friday saturday")}"
+  }
+}
+
+// The duties that a review lists under a label.
+fn listed_as(label: Str, review: Str) -> Set<Text> {
+  Set.of(review.lines().filter_map(line => {
+    "{(try line.strip_prefix("  {label} ")).words().list()[2].trim_suffix(":")}"
+  }))
+}
+
+type Reason = chosen | forced
+
+test "whatever the captain does, a cut lasts just as long as its reason" (seed: u32) {
+  var rng = random.new(seed), cuts = Map<Text, Reason>()
+  var state = company_with(random_show(edit rng, 6, has_moments: each(false, true)))
+  for _ in 0..40 {
+    line = random_line(edit rng, state)
+    to_cut = listed_as("TO CUT", send(edit state, "REVIEW ball"))
+    usual = state.book.show().usual_plan().casts
+    was_out = state.night.absent
+    if send(edit state, line).starts_with("ERR") { continue }
+
+    back = was_out.difference(state.night.absent)
+    match line.words().list() {
+      ["CUT", duty] if not cuts.has(duty) => cuts[duty] = if to_cut.has(duty) {
+        :forced
+      } else {
+        :chosen
+      }
+      ["GIVE" | "UNDO", duty, ..] => _ = cuts.swap_remove(duty)
+      ["NIGHT", _] => cuts = Map()
+      ["REPLACE", leaver, _] => cuts.retain((duty, _) => not usual[duty].has(leaver))
+      ["IN", ..] if back.size > 0 => cuts.retain((duty, reason) => {
+        not usual[duty].any(name => back.has(name))
+          and (reason is :chosen or usual[duty].any(name => state.night.absent.has(name)))
+      })
+      else => {}
+    }
+
+    if state.night.is_proposal_current {
+      expect listed_as("cut", send(edit state, "REVIEW ball")) == Set.of(cuts.keys())
+    }
+  }
 }
