@@ -20,6 +20,7 @@
 13. Replacing someone loses no duty, and leaves everyone else's usual track with the same duties.
 14. Once someone is replaced, nothing in the book names them as a performer.
 15. With nobody out and no rulings, a usual show that's safe is proposed as it's written.
+16. A cut that the captain chose is never withdrawn because someone who isn't in that duty came back.
 
 ## Other rules
 - A turnaround takes the old costume's time off, plus the new one's time on, plus the crossing. Exactly that much time is enough, and nothing is needed before a performer's first duty.
@@ -33,7 +34,8 @@
 - A `GIVE` outranks essential duties, which outrank optional ones. So it can leave an essential duty uncovered, which stops publishing. It's refused if it can't be fitted in with an earlier `GIVE`.
 - A `GIVE` that stops working, after an edit to the book or a `CUT`, leaves its duty open until the captain withdraws or replaces it, even if someone else could cover.
 - An optional duty can be cut even if someone could do it.
-- `OUT` withdraws what was given to that performer. `IN` withdraws each `GIVE` and `CUT` of their own duties.
+- `OUT` withdraws what was given to that performer. `IN` of someone who was already in withdraws nothing.
+- A cut is forced whatever made its duty `TO CUT`, even a `GIVE` or an edit to the book. Cutting it again doesn't change its kind, and one that was saved before there were forced cuts counts as chosen.
 - `REPLACE` withdraws the rulings on the leaver's duties even if they were in, and that includes a lift that they share.
 - `REPLACE` rewrites no words, so a note, a duty's name or someone else's sheet that's on hold may still have the leaver's name in it.
 - After publishing, any edit to the book or change to the absences puts HOLD on every sheet, until the captain publishes again. A new proposal alone doesn't, even from `UNDO` of a published cut, which the cast keep to until the next `PUBLISH`.

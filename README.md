@@ -73,6 +73,8 @@ Someone is *on* for a moment if tonight they have one entrance, in the same scen
 
 ## When someone comes back
 
+`IN` withdraws each `GIVE` and `CUT` of their own duties. It also withdraws each *forced* cut whose usual cast are then all in. That's one whose duty was `TO CUT` when you approved it, and if it still can't be covered, it's `TO CUT` again. A cut of a duty that was covered is your own choice, and someone else's return leaves it alone.
+
 In every proposal, a duty goes to its usual cast if they can do it once whatever is in the way has been handed to people who are then free for it. That means the covers that they're doing, the moments that were done from an entrance that changes hands, and anything that the duty's cover could no longer cross to. It never leaves a duty newly open, breaks a ruling or costs anyone a duty of their own, and other covers stay where they can.
 
 **Longer reshuffles may not be found,** such as one where someone has to give up a second cover to take the first, or has to be brought on in another performer's entrance to get a moment back. `GIVE` searches for those.
@@ -180,4 +182,4 @@ The proofs take the libraries' word for storing rows and matching tokens. "Accep
 - Which refusal `REPLACE` gives, that the newcomer is in, and that the leaver's sheet is gone.
 - Reading commands, the book's edits other than `REPLACE`, and the book's limits.
 - That several consoles can act at once, and that a confirmed change survives a crash or a power failure.
-- That data from before there were moments still opens. Back it up first, since the older program can't read what this one saves.
+- That data from before there were moments or forced cuts still opens. Back it up first, since the older program can't read what this one saves.

@@ -97,11 +97,32 @@ pub fn Night.mark_out(edit self, performer: Name) {
   @note_change()
 }
 
-// Rulings on the performer's own duties lapse, since they were made to do without them.
+// Rulings on the performer's own duties lapse, since they were made to do without them. So do the
+// forced cuts that have their whole cast, since the performer may free one of those from covering.
 pub fn Night.mark_in(edit self, show: Show, performer: Name) {
   if not @absent.swap_remove(performer) { return }
   @withdraw_rulings_on_track(show, performer)
+  @withdraw_forced_cuts(show)
   @note_change()
+}
+
+pub spec fn Night.has_cast_for(self, duty: Duty) -> Bool {
+  every name in duty.usual_cast { not @absent.has(name) }
+}
+
+fn Night.withdraw_forced_cuts(edit self, show: Show) {
+  claim every name: Name {
+    ruling = (old @rulings).get(name)
+    has_cast = any duty in show.duties { duty.name == name and @has_cast_for(duty) }
+    @rulings.get(name) == if ruling is some(:forced_cut) and has_cast { none } else { ruling }
+  }
+
+  for duty in show.duties {
+    is_forced = @rulings.get(duty.name) is some(:forced_cut)
+    if is_forced and not duty.usual_cast.any(name => @absent.has(name)) {
+      @rulings.swap_remove(duty.name)
+    }
+  }
 }
 
 // ## Proposals
@@ -160,13 +181,15 @@ pub fn Night.fate(self, duty: Duty) -> Fate {
   }
 
   if duty.need is :essential { return :uncovered }
-  if @rulings.get(duty.name) is some(:cut) { :cut } else { :cut_proposed }
+  if @rulings.get(duty.name) is some(:cut | :forced_cut) { :cut } else { :cut_proposed }
 }
 
 // ## Rulings
 // Each one makes a new proposal.
 
-pub spec fn Night.is_cut(self, duty: Name) -> Bool { @rulings.get(duty) is some(:cut) }
+pub spec fn Night.is_cut(self, duty: Name) -> Bool {
+  @rulings.get(duty) is some(:cut | :forced_cut)
+}
 
 pub fn Night.give(edit self, show: Show, duty: Duty, cast: Cast) {
   if cast.size != duty.usual_cast.size {
@@ -209,7 +232,10 @@ fn Night.is_taken(self, show: Show, moment: Duty, cast: Cast) -> Bool {
 
 pub fn Night.cut(edit self, show: Show, duty: Duty) {
   if duty.need is :essential { fail Refusal(:essential, "{duty.name} can't be cut") }
-  @rulings[duty.name] = :cut
+  if @rulings.get(duty.name) is not some(:cut | :forced_cut) {
+    @rulings[duty.name] = if @fate(duty) is :cut_proposed { :forced_cut } else { :cut }
+  }
+
   @propose(show)
 }
 
@@ -273,7 +299,8 @@ spec fn are_sheets_of(
 
 spec fn is_settled(show: Show, rulings: Map<Name, Ruling>, plan: Plan) -> Bool {
   every duty in show.duties {
-    plan.cast(duty).size > 0 or (duty.need is :optional and rulings.get(duty.name) is some(:cut))
+    plan.cast(duty).size > 0
+      or (duty.need is :optional and rulings.get(duty.name) is some(:cut | :forced_cut))
   }
 }
 

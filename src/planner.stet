@@ -12,8 +12,9 @@ import ./show { Cast, Duty, Name, Plan, Show }
 // problem is NP-hard, so a search has to be able to give up.
 const effort_per_pass = 4_000_000
 
-// What the captain has decided about a duty, which the planner can't change.
-pub type Ruling = give(Cast) | cut
+// What the captain has decided about a duty, which the planner can't change. A cut is forced if
+// the proposal had already left the duty open, and otherwise it's the captain's own choice.
+pub type Ruling = give(Cast) | cut | forced_cut
 
 pub data Split {
   plan: Plan = Plan {},
@@ -55,7 +56,7 @@ fn obeys(ruling: Ruling?, cast: [Name]) -> Bool {
   match ruling {
     none => true
     some(:give(given)) => cast == given
-    some(:cut) => cast.is_empty()
+    some(:cut | :forced_cut) => cast.is_empty()
   }
 }
 

@@ -119,7 +119,7 @@ test "a duty is left open only if covering it would cost one that matters as muc
 fn keeps_to(plan: Plan, rulings: Map<Name, Ruling>) -> Bool {
   rulings.all((duty, ruling) => match ruling {
     :give(cast) => plan.casts.get(duty) == cast
-    :cut => not plan.casts.has(duty)
+    :cut | :forced_cut => not plan.casts.has(duty)
   })
 }
 
@@ -154,7 +154,7 @@ fn check_random_rulings(seed: u32, has_moments: Bool) {
 
     // A CUT can take away the only way from one given duty to another, or onto the stage.
     if not safe_plans.any(plan => keeps_to(plan, state.night.rulings)) {
-      expect state.night.rulings[duty.name] is :cut
+      expect state.night.rulings[duty.name] is :cut | :forced_cut
       expect send(edit state, "REVIEW ball").contains("which no longer works")
       send_all(edit state, "UNDO {duty.name}")
     }

@@ -1,16 +1,26 @@
 #!/bin/bash
-# Opens a data folder that was written before there were moments. It has the README's evening.
+# Opens data folders that older programs wrote.
 set -e
-tar xzf "$(dirname "$0")/before-moments.tar.gz" --no-same-owner
 export CAPTAIN_TOKENS=kim:0123456789abcdef-kim
 trap 'kill "$server" 2>/dev/null || true' EXIT
 
-exec 4< <(exec "$PROGRAM" --listen "127.0.0.1:$PORT")
-server=$!
-read -r -t 60 _ <&4
+# Sends standard input to a server on the named folder, and saves the replies.
+converse() {
+  rm -rf data
+  tar xzf "$(dirname "$0")/$1.tar.gz" --no-same-owner
+  exec 4< <(exec "$PROGRAM" --listen "127.0.0.1:$PORT")
+  server=$!
+  read -r -t 60 _ <&4
 
-exec 3<>"/dev/tcp/127.0.0.1/$PORT"
-cat >&3 <<END
+  exec 3<>"/dev/tcp/127.0.0.1/$PORT"
+  cat >&3
+  cat <&3 > replies
+  kill "$server"
+  wait "$server"
+}
+
+# This has the README's evening.
+converse before-moments <<END
 LOGIN 0123456789abcdef-kim
 STATUS
 SHEET finn
@@ -21,7 +31,6 @@ PUBLISH 4
 QUIT
 END
 
-cat <&3 > replies
 diff replies - <<END
 OK captain kim
   out: ana, bex, dev
@@ -45,5 +54,17 @@ OK proposal 4: ready
 OK published: 4, with sheets for cleo, eli, finn, sam
 END
 
-kill "$server"
-wait "$server"
+# Ana and Cleo are out, and Bex's entrance was TO CUT and has been cut. That counts as chosen.
+converse before-forced-cuts <<END
+LOGIN 0123456789abcdef-kim
+IN ana cleo
+PROPOSE
+QUIT
+END
+
+diff replies - <<END
+OK captain kim
+OK out: nobody
+  s: 2 as usual, 1 cut
+OK proposal 3: ready
+END
