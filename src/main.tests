@@ -663,3 +663,18 @@ test "someone else's return leaves a cut that was chosen, and one whose cast are
       == ["fishwife-2:", "hornpipe-2:", "hornpipe-3:", "table-toss:"]
   })
 }
+
+test "a GIVE that's undone leaves the plan as it was, across a look, a refusal and a restart" {
+  with_server(() => {
+    propose_with_three_out()
+    _ = ask("GIVE fishwife-1 cleo\nREVIEW quay")
+    expect send("desk", "CUT bosun").starts_with("ERR essential")
+    restart()
+    expect ask("UNDO fishwife-1") == """
+        recast    0:00-2:00 entrance fishwife-1: ana -> sam
+        TO CUT    0:00-2:00 entrance fishwife-2: bex
+        as usual  0:00-2:00 entrance fishwife-3: cleo
+      OK proposal 3: 3 TO CUT
+      """
+  })
+}
