@@ -1,5 +1,6 @@
 import random
 import ./helpers { company_with, pick, random_show, send, send_all, trio }
+import ./planner
 import ./state { State }
 
 fn ball() -> State {
@@ -516,6 +517,32 @@ test "whatever the captain does, a cut lasts just as long as its reason" (seed: 
 
     if state.night.is_proposal_current {
       expect listed_as("cut", send(edit state, "REVIEW ball")) == Set.of(cuts.keys())
+    }
+  }
+}
+
+test "whatever came before, undoing a GIVE at once casts every duty as it was" (seed: u32) {
+  var rng = random.new(seed)
+  var state = company_with(random_show(edit rng, 6, has_moments: each(false, true)))
+  for _ in 0..20 {
+    _ = send(edit state, random_line(edit rng, state))
+    duty = state.book.duty(Name("d{rng.below(6)}"))
+    cast = duty.usual_cast.map(_ => pick(edit rng, everyone)).join(" ")
+    before = state.night
+    var trial = copy state
+    if send(edit trial, "GIVE {duty.name} {cast}").starts_with("ERR") { continue }
+
+    line = if rng.below(2) == 0 { "WHO {duty.name}" } else { random_line(edit rng, trial) }
+    is_next = send(edit trial, line).starts_with("ERR") or line.starts_with("WHO")
+    latest = trial.night.split.plan
+    if send(edit trial, "UNDO {duty.name}").starts_with("ERR") { continue }
+
+    tonight = trial.book.show()
+    if is_next and not before.rulings.has(duty.name) {
+      expect trial.night.split == before.split and trial.night.rulings == before.rulings
+    } else if trial.night.usual_split(tonight) is none {
+      expect trial.night.split
+        == planner.propose(tonight, trial.night.absent, latest, trial.night.rulings)
     }
   }
 }
