@@ -3,6 +3,7 @@
 ## Open questions
 - Should `REPLACE` pass the leaver's lift clearances to the newcomer? Taken as no, by rule 3: nobody has cleared that pair. So the show doesn't quite "go on as it's written". The lifts are in the newcomer's track, but they're recast or left open until the captain sends `CLEAR`.
 - Should the newcomer know what the leaver covered in other people's tracks? Taken as no, by rule 4, since the ticket hands over only the leaver's own. So whoever replaces a swing knows nothing until the captain sends `KNOWS`.
+- Does a command that's accepted but changes nothing, such as `IN` of someone who's already in, stop `UNDO` from taking a `GIVE` back exactly? Taken as yes, since the ticket allows only lookups, refusals and restarts in between.
 
 ## Rules that must always hold
 1. Nobody is given two places at once. A moment and the entrance that it's done from are one place.
@@ -21,6 +22,7 @@
 14. Once someone is replaced, nothing in the book names them as a performer.
 15. With nobody out and no rulings, a usual show that's safe is proposed as it's written.
 16. A cut that the captain chose is never withdrawn because someone who isn't in that duty came back.
+17. Giving a duty that had no ruling, and undoing that at once, leaves every duty cast as it was. Rule 15 comes first, which only matters if an older program left the show recast with nobody out.
 
 ## Other rules
 - A turnaround takes the old costume's time off, plus the new one's time on, plus the crossing. Exactly that much time is enough, and nothing is needed before a performer's first duty.

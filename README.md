@@ -79,6 +79,10 @@ In every proposal, a duty goes to its usual cast if they can do it once whatever
 
 **Longer reshuffles may not be found,** such as one where someone has to give up a second cover to take the first, or has to be brought on in another performer's entrance to get a moment back. `GIVE` searches for those.
 
+## Trying a cast
+
+If you `GIVE` a duty that had no ruling, and your next change is its `UNDO`, the new proposal casts every duty as it was before. Looking things up, a refused command or a restart may come in between. After any other command, from any captain, `UNDO` proposes from the latest plan. That includes `PROPOSE` and `PUBLISH`.
+
 ## When someone leaves
 
 `REPLACE` hands their whole track to a newcomer. Whoever covered it still does, and the newcomer is in tonight. Each `GIVE` and `CUT` of its duties is withdrawn, and so is anything that was given to the leaver.

@@ -98,6 +98,8 @@ pub fn run(edit state: State, command: Command) -> Reply {
   // PROPOSE is never refused.
   claim if command is :propose { succeeds and state.night.is_proposal_current }
 
+  // Only the very next command can take a GIVE back exactly.
+  trial = state.night.end_trial()
   match command {
     :edit_book(change) => {
       state.edit_book(change)
@@ -132,7 +134,7 @@ pub fn run(edit state: State, command: Command) -> Reply {
     :give(name, cast) =>
       rule_on(edit state, name, (night, show, duty) => night.give(show, duty, cast))
     :cut(name) => rule_on(edit state, name, (night, show, duty) => night.cut(show, duty))
-    :undo(name) => rule_on(edit state, name, (night, show, _) => night.undo(show, name))
+    :undo(name) => rule_on(edit state, name, (night, show, _) => night.undo(show, name, trial))
     :publish(number) => {
       state.night.publish(state.book.show(), number)
       Reply { summary: views.publication(state.night) }

@@ -10,6 +10,9 @@ import ./show { Cast, Duty, Name, Plan, Show, cast_text }
 // have changed.
 pub data Edition { number: Int, is_on_hold: Bool = false }
 
+// A GIVE of a duty that had no ruling, and the proposal that it replaced.
+pub data Trial { duty: Name, before: Split }
+
 pub type Night {
   pub readonly name: Name = "first-night",
   pub readonly absent: Set<Name> = Set(),
@@ -20,6 +23,7 @@ pub type Night {
   pub readonly split: Split = Split {},
   pub readonly proposal_number: Int = 0,
   pub readonly is_proposal_current: Bool = false,
+  pub readonly trial: Trial? = none,  // if that was the last command
 
   pub readonly edition: Edition? = none,
   pub readonly sheets: store.Table<Name, Sheet> = store.Table(),
@@ -135,13 +139,14 @@ pub spec fn Night.is_ordinary(self, show: Show) -> Bool {
   }
 }
 
-pub fn Night.propose(edit self, show: Show) {
+// `earlier` is a proposal to go back to, which was made from the same facts and rulings.
+pub fn Night.propose(edit self, show: Show, take earlier: Split? = none) {
   claim safety.is_safe(show, @absent, @split.plan)
   claim if show.is_in_running_order() and show.has_distinct_duties() and @is_ordinary(show) {
     show.is_usual(@split.plan)
   }
 
-  split = @usual_split(show) else planner.propose(show, @absent, @split.plan, @rulings)
+  split = @usual_split(show) else earlier else planner.propose(show, @absent, @split.plan, @rulings)
   safety.insist(show, @absent, split.plan)
   @split = split
   @proposal_number += 1
@@ -209,6 +214,7 @@ pub fn Night.give(edit self, show: Show, duty: Duty, cast: Cast) {
   }
 
   promised = @rulings.keys().filter(name => @split.plan.casts.has(name)) + [duty.name]
+  if not @rulings.has(duty.name) { @trial = Trial { duty: duty.name, before: @split } }
   @rulings[duty.name] = :give(cast)
   @propose(show)
   if duty.is_moment() and not @split.plan.casts.has(duty.name) and not @is_taken(show, duty, cast) {
@@ -239,12 +245,14 @@ pub fn Night.cut(edit self, show: Show, duty: Duty) {
   @propose(show)
 }
 
-pub fn Night.undo(edit self, show: Show, duty: Name) {
+pub fn Night.end_trial(edit self) -> Trial? { @trial.take() }
+
+pub fn Night.undo(edit self, show: Show, duty: Name, trial: Trial?) {
   if @rulings.swap_remove(duty) is none {
     fail Refusal(:missing, "{duty} hasn't been given or cut")
   }
 
-  @propose(show)
+  @propose(show, if trial?.duty == duty { trial?.before } else { none })
 }
 
 // ## Publishing

@@ -546,3 +546,19 @@ test "whatever came before, undoing a GIVE at once casts every duty as it was" (
     }
   }
 }
+
+test "after any other command, even one that changes nothing, UNDO keeps the covers that it can" {
+  var state = company_with("""
+    LINE toast ball 0:00-1:00 essential ann coat left left
+    KNOWS sam TRACK ann
+    KNOWS cal TRACK ann
+    KNOWS bea TRACK ann
+    OUT ann
+    PROPOSE
+    GIVE toast sam
+    """)
+  line = each("STATUS", "PROPOSE", "PUBLISH 2", "GIVE toast sam", "OUT ann", "IN bea")
+  send_all(edit state, line)
+  expect send(edit state, "UNDO toast")
+    .contains(if line == "STATUS" { "ann -> bea\n" } else { "ann -> sam\n" })
+}
