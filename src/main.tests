@@ -8,6 +8,7 @@ with scenarios
 const captain_token = "0123456789abcdef-kim"
 const sam_token = "0123456789abcdef-sam"
 const bea_token = "0123456789abcdef-bea"
+const finn_token = "0123456789abcdef-finn"
 
 fn with_server(scenario: fn()) {
   scenarios.run(
@@ -16,7 +17,7 @@ fn with_server(scenario: fn()) {
       "--listen",
       "127.0.0.1:8090",
       "CAPTAIN_TOKENS=kim:{captain_token}",
-      "CAST_TOKENS=sam:{sam_token},bea:{bea_token}",
+      "CAST_TOKENS=sam:{sam_token},bea:{bea_token},finn:{finn_token}",
     ],
     scenario,
   )
@@ -676,5 +677,24 @@ test "a GIVE that's undone leaves the plan as it was, across a look, a refusal a
         as usual  0:00-2:00 entrance fishwife-3: cleo
       OK proposal 3: 3 TO CUT
       """
+  })
+}
+
+test "an unfinished line doesn't stop a performer from being put on hold, or a captain's reply" {
+  with_server(() => {
+    propose_with_three_out()
+    _ = ask("CUT fishwife-2\nCUT hornpipe-2\nCUT table-toss\nPUBLISH 4")
+    sheet = send("phone", "LOGIN {finn_token}")
+    open_console("wings")
+    for (connection, part) in [("phone", " "), ("wings", "STAT"), ("stranger", "LOGIN abc")] {
+      expect write_bytes(connection, part, 1s).bytes().is_empty()
+    }
+
+    scenarios.wait(70s)
+    _ = ask("OUT eli")
+    update = write_bytes("phone", "", 1s).bytes()
+    expect update.starts_with("  HOLD") and update.ends_with("{sheet}\n")
+    expect send("wings", "US") == ask("STATUS")
+    expect is_closed("stranger")
   })
 }
