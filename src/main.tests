@@ -79,6 +79,33 @@ test "silence closes a stranger's connection after a minute, and a console after
   })
 }
 
+test "whatever someone who's signed in has sent, and however it's split, it may wait a day" {
+  with_server(() => {
+    login = "LOGIN {each(captain_token, sam_token)}\n"
+    script = "{login}# a\r\n SHEET\r\n"
+    at = each(login.size..=script.size)
+    expect not write_bytes("user", script[..at], 1s).is_closed()
+    scenarios.wait(23h + 59m)
+    expect not is_closed("user")
+    if each(false, true) {
+      expect write_bytes("user", "{script[at..]}SHEET\n", 1s).bytes().starts_with("ERR ")
+    } else {
+      scenarios.wait(2m)
+      expect is_closed("user")
+    }
+  })
+}
+
+test "LOGIN may begin after almost a minute, and then has another to arrive in" {
+  with_server(() => {
+    expect not write_bytes("desk", "", 55s).is_closed()
+    expect not write_bytes("desk", "LOG", 30s).is_closed()
+    pause = each(25s, 35s)
+    expect write_bytes("desk", "IN ", pause).is_closed() == (pause == 35s)
+    if pause == 25s { expect send("desk", captain_token) == "OK captain kim" }
+  })
+}
+
 test "nothing that a stranger sends keeps their connection open past two minutes" {
   with_server(() => {
     drip = each("\n", "# a comment\r\n", " ", "L", "\n#")
