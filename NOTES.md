@@ -46,7 +46,7 @@
 - A token may have any number of connections, so anyone who holds one can fill the server and keep a captain out.
 - Only the current night is kept. `NIGHT` with its own name is refused, and until the first `NIGHT` it's called first-night.
 - Sending `SCENE`, `COSTUME` or `CROSSING` again replaces it. A second performer, place or duty of the same name is refused.
-- A connection is closed after a failed sign-in, a line of over 4,096 bytes, or silence for a day. A note or a title is at most 500 bytes.
+- A connection is closed after a failed sign-in, a line of over 4,096 bytes, or a day of silence or of waiting for a line to end. A note or a title is at most 500 bytes.
 - A public address gets 30 wrong tokens, and then one every 2 seconds. While it has no tries left, even a right token is refused, unless it has 16 bytes or more.
 - `LOGIN`, with any comments before it, has to fit in 4,096 bytes, begin within a minute and arrive within another. Until then, a full server may give the connection's place to a newcomer.
 

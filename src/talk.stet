@@ -13,12 +13,14 @@ import ./sign_in
 import ./state { State, database }
 
 const max_line_size = 4_096
+const time_to_sign_in = 60s
+const time_once_signed_in = 24h  // A console stays open through a two-show day.
 
 const not_for_performers: Text =
   Refusal(:denied, "a performer can only send SHEET or QUIT").render()
 
 pub const options: listener.Options = listener.Options {
-  request_read_timeout: 60s,
+  request_read_timeout: time_once_signed_in,
   shutdown_timeout: 8s,
   files_per_connection: 0,
   limits: tasks.Limits { cpu: :per_slice(30s), memory: 256 << 20 },
@@ -57,7 +59,7 @@ pub fn handle_connection(edit connection: listener.Connection, tokens: sign_in.T
     return connection.send(refusal.render())
   }
 
-  connection.idle_timeout = 24h  // A console stays open through a two-show day.
+  connection.idle_timeout = time_once_signed_in
   match caller {
     :captain(name) => serve_captain(edit connection, name)
     :performer(name) => serve_performer(edit connection, name)
@@ -68,10 +70,15 @@ pub fn handle_connection(edit connection: listener.Connection, tokens: sign_in.T
 // stop a full listener from giving their place to someone else.
 fn wait_for_first_request(edit connection: listener.Connection) {
   connection.mark_idle()
-  while not protocol.has_request(connection.buffered().first_items(max_line_size)) {
-    if connection.buffered_size() >= max_line_size { fail listener.EndReason.too_long }
-    connection.fill_buffer()
-  }
+  connection.fill_buffer()
+
+  // The listener's limit on a whole request can't differ between connections, so this has its own.
+  tasks.limit_waits(time_to_sign_in, () => {
+    while not protocol.has_request(connection.buffered().first_items(max_line_size)) {
+      if connection.buffered_size() >= max_line_size { fail listener.EndReason.too_long }
+      connection.fill_buffer()
+    }
+  })
 }
 
 spec fn is_for_performer(bytes: [u8], name: Name) -> Bool {
