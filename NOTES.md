@@ -1,8 +1,6 @@
 # Notes
 
 ## Open questions
-- Should `REPLACE` pass the leaver's lift clearances to the newcomer? Taken as no, by rule 3: nobody has cleared that pair. So the show doesn't quite "go on as it's written". The lifts are in the newcomer's track, but they're recast or left open until the captain sends `CLEAR`.
-- Should the newcomer know what the leaver covered in other people's tracks? Taken as no, by rule 4, since the ticket hands over only the leaver's own. So whoever replaces a swing knows nothing until the captain sends `KNOWS`.
 - Does a command that's accepted but changes nothing, such as `IN` of someone who's already in, stop `UNDO` from taking a `GIVE` back exactly? Taken as yes, since the ticket allows only lookups, refusals and restarts in between.
 
 ## Rules that must always hold
