@@ -157,6 +157,9 @@ These rules are about commands as the console has read them, and the book as it'
 
 **Putting the show back** (src/commands.stet, src/night.stet).
 - With nobody out and no rulings, if the usual show is safe, every new proposal is the usual show.
+- A cut is forced if and only if its duty was open in the proposal when it was approved, and it never changes its kind.
+- `IN` withdraws the rulings on the duties of those who were out, and if any were, each forced cut whose usual cast are then all in. It changes no other ruling, so a cut that you chose outlasts the return of anyone who isn't in that duty.
+- If the command after a `GIVE` of a duty with no ruling is its `UNDO`, that brings back the proposal from before the `GIVE`, unless the first of these rules calls for the usual show. That `UNDO` works from the latest plan at other times is only tested.
 
 **Replacing someone** (src/book.stet, src/commands.stet, src/state.stet).
 - `REPLACE` is accepted if and only if the leaver is in the company and the newcomer isn't.
@@ -181,6 +184,7 @@ The proofs take the libraries' word for storing rows and matching tokens. "Accep
 - **That a duty goes back to its usual cast while others are out or there are rulings,** and that this harms nobody. On small shows that's also compared with every possible plan. Its effort is limited too, and a recast duty that it gave up on is marked in the same way.
 - **What a sheet's lines say, their order, and printing them.** On random evenings, tests compare each sheet with a plain version, and rebuild the show from the sheets' words.
 - That a performer is sent their sheet on signing in, and again when it changes.
+- How long a connection may be silent, or leave a line unfinished.
 - That strangers can't keep a captain out, and that only wrong tokens count against an address.
 - Reading the tokens, when `GIVE` and `UNDO` are accepted, and the captain's reviews.
 - Which refusal `REPLACE` gives, that the newcomer is in, and that the leaver's sheet is gone.

@@ -37,6 +37,52 @@ pub fn run(edit state: State, command: Command) -> Reply {
       and if succeeds { state.night.is_cut(name) }
   }
 
+  // A cut is forced just if its duty was open when it was approved, and never changes its kind.
+  claim every duty: Name {
+    if succeeds and was.book.is_valid() and state.night.is_cut(duty) {
+      is_forced = state.night.is_forced(duty)
+      if was.night.is_cut(duty) {
+        is_forced == was.night.is_forced(duty)
+      } else {
+        is_forced == (was.night.split.plan.casts.get(duty) else []).is_empty()
+      }
+    }
+  }
+
+  // IN withdraws the rulings on the tracks of those who were out. If there were any, it withdraws
+  // the forced cuts that then have their cast too. It changes no other ruling.
+  claim if succeeds and command is :mark_in(_) and was.book.is_valid() {
+    state.night.follows_returns(was.night, was.book.show())
+  }
+
+  // So a cut that the captain chose outlasts the return of anyone who isn't in that duty.
+  claim if succeeds and command is :mark_in(names) and was.book.is_valid() {
+    every duty in was.book.show().duties {
+      is_chosen = was.night.rulings.get(duty.name) is some(:cut)
+      if is_chosen and (every name in duty.usual_cast { not names.has(name) }) {
+        state.night.is_cut(duty.name)
+      }
+    }
+  }
+
+  // A GIVE of a duty with no ruling keeps the proposal that it replaces, until the next command.
+  claim if succeeds and was.book.is_valid() {
+    if command is :give(duty, _) and not was.night.rulings.has(duty) {
+      state.night.trial is some(kept)
+        and kept.duty == duty
+        and identical(kept.before, was.night.split)
+    } else {
+      state.night.trial is none
+    }
+  }
+
+  // Its UNDO then goes back to that, unless the usual show is called for.
+  claim if succeeds and was.book.is_valid() and was.night.trial is some(kept) {
+    if command == :undo(kept.duty) {
+      identical(state.night.split, kept.before) or state.night.is_ordinary(was.book.show())
+    }
+  }
+
   // A performer is out from their OUT until their IN, the next night or their leaving the company.
   claim every name: Name {
     if succeeds {
@@ -118,12 +164,8 @@ pub fn run(edit state: State, command: Command) -> Reply {
       Reply { summary: views.absences(state.night) }
     }
     :mark_in(performers) => {
-      show = state.book.show()
-      for performer in performers {
-        state.book.check_performer(performer)
-        state.night.mark_in(show, performer)
-      }
-
+      for performer in performers { state.book.check_performer(performer) }
+      state.night.mark_in(state.book.show(), performers)
       Reply { summary: views.absences(state.night) }
     }
     :propose => {

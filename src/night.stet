@@ -101,31 +101,62 @@ pub fn Night.mark_out(edit self, performer: Name) {
   @note_change()
 }
 
-// Rulings on the performer's own duties lapse, since they were made to do without them. So do the
-// forced cuts that have their whole cast, since the performer may free one of those from covering.
-pub fn Night.mark_in(edit self, show: Show, performer: Name) {
-  if not @absent.swap_remove(performer) { return }
-  @withdraw_rulings_on_track(show, performer)
-  @withdraw_forced_cuts(show)
+// Rulings on the performers' own duties lapse, since they were made to do without them. So do the
+// forced cuts that have their whole cast, since a return may free that cast from covering.
+pub fn Night.mark_in(edit self, show: Show, performers: [Name]) {
+  spec was = old self
+  claim if show.has_distinct_duties() { @follows_returns(was, show) }
+  claim every name: Name {
+    @absent.has(name) == (was.absent.has(name) and not performers.has(name))
+  }
+
+  claim every duty: Name {
+    @rulings.get(duty) is none or @rulings.get(duty) == was.rulings.get(duty)
+  }
+
+  claim identical(self, was) or not (@is_proposal_current or @is_live())
+
+  back = performers.filter(name => @absent.has(name))
+  if back.is_empty() { return }
+  @absent.retain(name => not performers.has(name))
+  @withdraw_after_return(show, back)
   @note_change()
 }
 
-pub spec fn Night.has_cast_for(self, duty: Duty) -> Bool {
-  every name in duty.usual_cast { not @absent.has(name) }
-}
-
-fn Night.withdraw_forced_cuts(edit self, show: Show) {
+fn Night.withdraw_after_return(edit self, show: Show, back: [Name]) {
   claim every name: Name {
-    ruling = (old @rulings).get(name)
-    has_cast = any duty in show.duties { duty.name == name and @has_cast_for(duty) }
-    @rulings.get(name) == if ruling is some(:forced_cut) and has_cast { none } else { ruling }
+    lapses = any duty in show.duties { duty.name == name and (old self).lapses(duty, back) }
+    @rulings.get(name) == if lapses { none } else { (old @rulings).get(name) }
   }
 
-  for duty in show.duties {
-    is_forced = @rulings.get(duty.name) is some(:forced_cut)
-    if is_forced and not duty.usual_cast.any(name => @absent.has(name)) {
-      @rulings.swap_remove(duty.name)
+  var lapsed = Set<Name>()
+  for at, duty in show.duties {
+    invariant every name: Name {
+      lapsed.has(name) == any i in 0..at {
+        show.duties[i].name == name and @lapses(show.duties[i], back)
+      }
     }
+
+    if @lapses(duty, back) { lapsed.add(duty.name) }
+  }
+
+  @rulings.retain((name, _) => not lapsed.has(name))
+}
+
+fn Night.lapses(self, duty: Duty, back: [Name]) -> Bool {
+  is_forced = @rulings.get(duty.name) is some(:forced_cut)
+  duty.usual_cast.any(name => back.has(name))
+    or (is_forced and not duty.usual_cast.any(name => @absent.has(name)))
+}
+
+// Whether the rulings are what's left of an earlier night's, after the returns since then.
+pub spec fn Night.follows_returns(self, before: Night, show: Show) -> Bool {
+  is_anyone_back = any name: Name { before.absent.has(name) and not @absent.has(name) }
+  every duty in show.duties {
+    is_theirs = any name in duty.usual_cast { before.absent.has(name) and not @absent.has(name) }
+    has_cast = every name in duty.usual_cast { not @absent.has(name) }
+    lapses = is_theirs or (is_anyone_back and before.is_forced(duty.name) and has_cast)
+    @rulings.get(duty.name) == if lapses { none } else { before.rulings.get(duty.name) }
   }
 }
 
@@ -158,6 +189,8 @@ fn Night.usual_split(self, show: Show) -> Split? {
   claim if show.is_in_running_order() and show.has_distinct_duties() and @is_ordinary(show) {
     result is some(split) and show.is_usual(split.plan)
   }
+
+  claim if show.has_distinct_duties() and result is not none { @is_ordinary(show) }
 
   if not (@absent.is_empty() and @rulings.is_empty()) { return none }
   plan = show.usual_plan()
@@ -195,6 +228,8 @@ pub fn Night.fate(self, duty: Duty) -> Fate {
 pub spec fn Night.is_cut(self, duty: Name) -> Bool {
   @rulings.get(duty) is some(:cut | :forced_cut)
 }
+
+pub spec fn Night.is_forced(self, duty: Name) -> Bool { @rulings.get(duty) is some(:forced_cut) }
 
 pub fn Night.give(edit self, show: Show, duty: Duty, cast: Cast) {
   if cast.size != duty.usual_cast.size {
