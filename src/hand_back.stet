@@ -108,9 +108,10 @@ fn Search.offers(edit self, board: Board, former: Move) -> List<Move> {
   moves
     .filter(move => owners.all(name => move.cast(board.choices).has(name)))
     .filter(move => board.offstage(move) is none)
-    .sorted_by(
-      move => (move.cast(board.choices).count(name => not had.has(name)), board.cost(move))
-    )
+    .sorted_by(move => {
+      newcomers = move.cast(board.choices).count(name => not had.has(name))
+      (move != former, newcomers, board.cost(move))
+    })
 }
 
 // Once the entrances are settled, the moments that were done from them are shared out again. Those

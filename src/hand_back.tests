@@ -137,3 +137,20 @@ test "one cover that nobody can take is found without trying every way to share 
   expect recast_from(script, earlier) == earlier
   expect not recast_from("{script}KNOWS cal DUTY last", earlier).contains("bea")
 }
+
+test "a pair who are still on for their lift aren't turned round" {
+  script = """
+    ENTRANCE solo ball 0:00-1:00 essential bea coat left left
+    ENTRANCE jig ball 0:00-1:00 essential ann coat left left
+    ENTRANCE reel ball 0:00-1:00 essential cal coat left left
+    PERFORMER dan
+    MOMENT LIFT swan ball 0:10-0:20 essential ann dan
+    KNOWS sam TRACK ann
+    KNOWS sam TRACK bea
+    KNOWS bea TRACK ann
+    CLEAR swan cal sam
+    CLEAR swan sam cal
+    """
+  pair = each("cal+sam", "sam+cal")
+  expect recast_from(script, "solo=sam jig=bea swan={pair}") == "jig=sam swan={pair}"
+}
