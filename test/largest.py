@@ -66,6 +66,13 @@ def evening(send, lifts):
     for line in ["REVIEW", "REVIEW s0", "WHO d0", "CAST", f"TRACK {half[0]}", "CUT d0", "UNDO d0"]:
         send(line)
 
+    # A cast can be tried and taken back.
+    before = [send(f"REVIEW s{scene}")[:-1] for scene in range(40)]
+    cast = next(line for line in send("WHO d1")[:-1] if "is out" not in line).split(":")[0]
+    send(f"GIVE d1 {cast.replace('lifting', '')}")
+    send("UNDO d1")
+    assert [send(f"REVIEW s{scene}")[:-1] for scene in range(40)] == before
+
     # With one out, each scene has to lose one duty.
     send(f"IN {' '.join(half[1:])}")
     send("PROPOSE")
