@@ -1,26 +1,18 @@
 # Notes
 
-## Open questions
-- Does a command that's accepted but changes nothing, such as `IN` of someone who's already in, stop `UNDO` from taking a `GIVE` back exactly? Taken as yes, since the ticket allows only lookups, refusals and restarts in between.
-
 ## Rules that must always hold
-1. Nobody is given two places at once. A moment and the entrance that it's done from are one place.
+1. Nobody is given two places at once, or two moments at once. Whoever has a moment is on stage in one entrance for the whole of it, and those count as one place.
 2. Nobody is given too little time to change costume and cross backstage.
-3. A lift goes only to a pair who are cleared to do it together.
-4. A duty goes only to someone who is in tonight and knows it.
-5. Nothing is published until every essential duty is covered, and the captain has approved every cut.
-6. Everyone whose show changes gets a sheet with all of their changes.
-7. Only a captain changes anything, and what the console has confirmed is never lost.
-8. Sheets that aren't on hold stand for a plan that's safe for today's book and absences.
-9. A performer is sent only their own sheet.
-10. Nobody is given a moment unless they're on stage, in one entrance, for the whole of it.
-11. Nobody is given two moments at once.
-12. Whoever gains or loses a moment, or does it with a new partner or from a new entrance, is told on their sheet.
-13. Replacing someone loses no duty, and leaves everyone else's usual track with the same duties.
-14. Once someone is replaced, nothing in the book names them as a performer.
-15. With nobody out and no rulings, a usual show that's safe is proposed as it's written.
-16. A cut that the captain chose is never withdrawn because someone who isn't in that duty came back.
-17. Giving a duty that had no ruling, and undoing that at once, leaves every duty cast as it was. Rule 15 comes first, which only matters if an older program left the show recast with nobody out.
+3. A duty goes only to someone who is in tonight and knows it, and a lift only to a pair who are cleared to do it together.
+4. Nothing is published until every essential duty is covered, and the captain has approved every cut.
+5. Everyone whose show changes gets a sheet with all of their changes. That includes a moment that they gain or lose, or do with a new partner or from a new entrance.
+6. Sheets that aren't on hold stand for a plan that's safe for today's book and absences.
+7. A performer is sent only their own sheet.
+8. Only a captain changes anything, and what the console has confirmed is never lost.
+9. Replacing someone loses no duty, leaves everyone else's usual track with the same duties, and leaves nothing in the book that names the leaver as a performer.
+10. A cut that the captain chose is never withdrawn because someone who isn't in that duty came back.
+11. With nobody out and no rulings, a usual show that's safe is proposed as it's written.
+12. Giving a duty that had no ruling, and undoing that at once, leaves every duty cast as it was. Rule 11 comes first, which only matters if an older program left the show recast with nobody out.
 
 ## Other rules
 - A turnaround takes the old costume's time off, plus the new one's time on, plus the crossing. Exactly that much time is enough, and nothing is needed before a performer's first duty.
@@ -33,6 +25,7 @@
 - A lift that's handed over to give a duty back keeps one of its pair if it can, and always keeps anyone whose own lift it is.
 - A `GIVE` outranks essential duties, which outrank optional ones. So it can leave an essential duty uncovered, which stops publishing. It's refused if it can't be fitted in with an earlier `GIVE`.
 - A `GIVE` that stops working, after an edit to the book or a `CUT`, leaves its duty open until the captain withdraws or replaces it, even if someone else could cover.
+- Any accepted command ends the chance to take a `GIVE` back exactly, even one that changes nothing, such as `IN` of someone who's already in.
 - An optional duty can be cut even if someone could do it.
 - `OUT` withdraws what was given to that performer. `IN` of someone who was already in withdraws nothing.
 - A cut is forced whatever made its duty `TO CUT`, even a `GIVE` or an edit to the book. Cutting it again doesn't change its kind, and one that was saved before there were forced cuts counts as chosen.
