@@ -1,7 +1,7 @@
-// These tests run the real main on a simulated network, disk and clock.
+// These tests run the real main on a simulated network, disk and clock. They cover connections,
+// races and failures, and evenings.tests has whole evenings at one console.
 import tasks
 import server/scenarios { checkpoint, power_loss, send_sigterm, set_disk_fault, start, write_bytes }
-import ./helpers { trio }
 
 with scenarios
 
@@ -10,7 +10,7 @@ const sam_token = "0123456789abcdef-sam"
 const bea_token = "0123456789abcdef-bea"
 const finn_token = "0123456789abcdef-finn"
 
-fn with_server(scenario: fn()) {
+pub fn with_server(scenario: fn()) {
   scenarios.run(
     main,
     settings: [
@@ -24,13 +24,65 @@ fn with_server(scenario: fn()) {
 }
 
 // Sends a line on the named connection, which stays open, and returns the reply.
-fn send(connection: Str, line: Str) -> Text {
+pub fn send(connection: Str, line: Str) -> Text {
   write_bytes(connection, "{line}\n", 10s).bytes().utf8_lossy().trim_end()
 }
 
-fn open_console(connection: Str) {
+pub fn open_console(connection: Str) {
   expect send(connection, "LOGIN {captain_token}") == "OK captain kim"
 }
+
+// Sends lines from "desk" that all have to be accepted, and returns the last one's reply.
+pub fn ask(script: Str) -> Text {
+  var response = ""
+  for line in script.lines() {
+    response = send("desk", line)
+    expect not response.contains("ERR ")
+  }
+
+  response
+}
+
+const demo: Str = embed "../demo/harbor-lights.txt"
+
+// Starts a server with the demo show loaded, and a captain on the connection "desk".
+pub fn with_demo(scenario: fn()) {
+  with_server(() => {
+    open_console("desk")
+    expect not send("desk", demo).contains("ERR ")
+    scenario()
+  })
+}
+
+// Leaves proposal 1 ready to publish from the connection "desk", with sam covering ann's toast.
+fn prepare_night() {
+  open_console("desk")
+  expect send(
+    "desk",
+    """
+      PERFORMER ann
+      PERFORMER bea
+      PERFORMER sam
+      PLACE left
+      COSTUME coat 0:10 0:05
+      SCENE ball
+      LINE toast ball 1:00-1:30 essential ann coat left left
+      PROP tray ball 1:10-1:40 essential bea coat left left
+      KNOWS sam TRACK ann
+      KNOWS sam TRACK bea
+      OUT ann
+      PROPOSE
+      """,
+  ).ends_with("OK proposal 1: ready")
+}
+
+const no_sheet = "OK sam, first-night: nothing is published yet"
+const first_sheet = """
+    COVER   1:00-1:30 line toast (ball) for ann, left to left in coat
+  OK sam, first-night: plan 1
+  """
+
+// ## Signing in
 
 test "a stranger is disconnected, and their later lines aren't run" {
   with_server(() => {
@@ -50,6 +102,46 @@ test "the server won't start if a performer has a captain's token, or a name tha
     expect since.exit_codes() == [2]
   })
 }
+
+test "LOGIN may begin after almost a minute, and then has another to arrive in" {
+  with_server(() => {
+    expect not write_bytes("desk", "", 55s).is_closed()
+    expect not write_bytes("desk", "LOG", 30s).is_closed()
+    pause = each(25s, 35s)
+    expect write_bytes("desk", "IN ", pause).is_closed() == (pause == 35s)
+    if pause == 25s { expect send("desk", captain_token) == "OK captain kim" }
+  })
+}
+
+test "nothing that a stranger sends keeps their connection open past two minutes" {
+  with_server(() => {
+    drip = each("\n", "# a comment\r\n", " ", "L", "\n#")
+    pause = each(10s, 50s)
+    opened = checkpoint().at
+    while not write_bytes("stranger", drip, pause).is_closed() {
+      expect checkpoint().at - opened < 120_000
+    }
+  })
+}
+
+test "comments and blank lines may come before LOGIN, however they're split" {
+  with_server(() => {
+    script = "# Friday\r\n\nLOGIN {captain_token}\r\n"
+    at = each(0..script.size)
+    expect write_bytes("desk", script[..at], 10s).bytes().is_empty()
+    expect write_bytes("desk", script[at..], 10s).bytes() == "OK captain kim\n"
+  })
+}
+
+test "LOGIN has to end within a connection's first 4,096 bytes" {
+  with_server(() => {
+    login = "\nLOGIN {captain_token}"
+    expect send("desk", login.pad_start(4_095, '#')) == "OK captain kim"
+    expect send("wings", login.pad_start(4_096, '#')) == "ERR usage that line is too long"
+  })
+}
+
+// ## Lines and time limits
 
 test "a line may have 4,096 bytes, and a longer one closes the connection without being run" {
   with_server(() => {
@@ -96,44 +188,6 @@ test "whatever someone who's signed in has sent, and however it's split, it may 
   })
 }
 
-test "LOGIN may begin after almost a minute, and then has another to arrive in" {
-  with_server(() => {
-    expect not write_bytes("desk", "", 55s).is_closed()
-    expect not write_bytes("desk", "LOG", 30s).is_closed()
-    pause = each(25s, 35s)
-    expect write_bytes("desk", "IN ", pause).is_closed() == (pause == 35s)
-    if pause == 25s { expect send("desk", captain_token) == "OK captain kim" }
-  })
-}
-
-test "nothing that a stranger sends keeps their connection open past two minutes" {
-  with_server(() => {
-    drip = each("\n", "# a comment\r\n", " ", "L", "\n#")
-    pause = each(10s, 50s)
-    opened = checkpoint().at
-    while not write_bytes("stranger", drip, pause).is_closed() {
-      expect checkpoint().at - opened < 120_000
-    }
-  })
-}
-
-test "comments and blank lines may come before LOGIN, however they're split" {
-  with_server(() => {
-    script = "# Friday\r\n\nLOGIN {captain_token}\r\n"
-    at = each(0..script.size)
-    expect write_bytes("desk", script[..at], 10s).bytes().is_empty()
-    expect write_bytes("desk", script[at..], 10s).bytes() == "OK captain kim\n"
-  })
-}
-
-test "LOGIN has to end within a connection's first 4,096 bytes" {
-  with_server(() => {
-    login = "\nLOGIN {captain_token}"
-    expect send("desk", login.pad_start(4_095, '#')) == "OK captain kim"
-    expect send("wings", login.pad_start(4_096, '#')) == "ERR usage that line is too long"
-  })
-}
-
 test "a file of commands can have comments, blank lines and mistakes" {
   with_server(() => {
     open_console("desk")
@@ -143,34 +197,22 @@ test "a file of commands can have comments, blank lines and mistakes" {
   })
 }
 
-test "a confirmed change survives a power failure" {
-  with_server(() => {
-    open_console("before")
-    expect send("before", "PERFORMER Ann") == "OK"
-    power_loss()
-    start([])
-    open_console("after")
-    expect send("after", "performer ann") == "ERR exists there's already a performer called ann"
-  })
-}
+test "an unfinished line doesn't stop a performer from being put on hold, or a captain's reply" {
+  with_demo(() => {
+    expect ask("OUT ana bex dev\nPROPOSE").ends_with("3 TO CUT")
+    _ = ask("CUT fishwife-2\nCUT hornpipe-2\nCUT table-toss\nPUBLISH 4")
+    sheet = send("phone", "LOGIN {finn_token}")
+    open_console("wings")
+    for (connection, part) in [("phone", " "), ("wings", "STAT"), ("stranger", "LOGIN abc")] {
+      expect write_bytes(connection, part, 1s).bytes().is_empty()
+    }
 
-test "a saved change is confirmed without waiting for the lines that were sent with it" {
-  with_server(() => {
-    open_console("desk")
-    set_disk_fault(:slow(1s))
-    response = write_bytes("desk", "PERFORMER ann\nPERFORMER bea\nPERFORMER cal\n", 1500ms)
-    expect response.bytes() == "OK\n"
-  })
-}
-
-test "a change that can't be saved is reported, and isn't seen" {
-  with_server(() => {
-    open_console("desk")
-    set_disk_fault(:full)
-    expect send("desk", "PERFORMER ann") == "ERR down that wasn't saved"
-    expect send("desk", "CAST") == "OK"
-    set_disk_fault(:ok)
-    expect send("desk", "PERFORMER ann") == "OK"
+    scenarios.wait(70s)
+    _ = ask("OUT eli")
+    update = write_bytes("phone", "", 1s).bytes()
+    expect update.starts_with("  HOLD") and update.ends_with("{sheet}\n")
+    expect send("wings", "US") == ask("STATUS")
+    expect is_closed("stranger")
   })
 }
 
@@ -185,33 +227,7 @@ test "a shutdown doesn't wait for an idle console, or a silent stranger" {
   })
 }
 
-// Leaves proposal 1 ready to publish from the connection "desk", with sam covering ann's toast.
-fn prepare_night() {
-  open_console("desk")
-  expect send(
-    "desk",
-    """
-      PERFORMER ann
-      PERFORMER bea
-      PERFORMER sam
-      PLACE left
-      COSTUME coat 0:10 0:05
-      SCENE ball
-      LINE toast ball 1:00-1:30 essential ann coat left left
-      PROP tray ball 1:10-1:40 essential bea coat left left
-      KNOWS sam TRACK ann
-      KNOWS sam TRACK bea
-      OUT ann
-      PROPOSE
-      """,
-  ).ends_with("OK proposal 1: ready")
-}
-
-const no_sheet = "OK sam, first-night: nothing is published yet"
-const first_sheet = """
-    COVER   1:00-1:30 line toast (ball) for ann, left to left in coat
-  OK sam, first-night: plan 1
-  """
+// ## A performer's connection
 
 test "a performer is sent each new sheet without asking, even one that takes a cover away" {
   with_server(() => {
@@ -252,6 +268,20 @@ test "a performer can't change anything, or read another's sheet" {
       == "  out: ann\n  proposal: 1\n  published: nothing\nOK first-night"
   })
 }
+
+test "a leaver's token is treated as a dropped performer's, and isn't the newcomer's" {
+  with_server(() => {
+    prepare_night()
+    _ = ask("PUBLISH 1")
+    expect send("phone", "LOGIN {sam_token}") == first_sheet
+    expect send("phone", "REPLACE sam zoe").starts_with("ERR denied")
+    _ = ask(each("DROP PERFORMER sam", "REPLACE sam zoe"))
+    gone = "ERR missing there's no performer called sam"
+    expect send("phone", "") == gone and send("tablet", "LOGIN {sam_token}") == gone
+  })
+}
+
+// ## Races
 
 test "two performers who sign in while the captain publishes are each sent just their own sheet" {
   with_server(() => {
@@ -306,6 +336,61 @@ test "an absence that races with publishing either stops it or puts it on hold" 
   })
 }
 
+test "two captains who replace one leaver, or with one newcomer, at once don't both succeed" {
+  with_server(() => {
+    prepare_night()
+    open_console("wings")
+    (rival, refusal) = each(("ann joy", "ERR missing"), ("bea zoe", "ERR exists"))
+    (first, second) = simulate(only: [], () => {
+      tasks.all(() => send("desk", "REPLACE ann zoe"), () => send("wings", "REPLACE {rival}"))
+    })
+
+    (winner, loser) = if first == "OK" { (first, second) } else { (second, first) }
+    expect winner == "OK" and loser.starts_with(refusal)
+    expect ask("CAST")
+      == if first == "OK" {
+        "  bea\n  sam (spare) knows bea, zoe\n  zoe\nOK"
+      } else if rival == "ann joy" {
+        "  bea\n  joy\n  sam (spare) knows bea, joy\nOK"
+      } else {
+        "  ann\n  sam (spare) knows ann, zoe\n  zoe\nOK"
+      }
+  })
+}
+
+// ## Failures
+
+test "a confirmed change survives a power failure" {
+  with_server(() => {
+    open_console("before")
+    expect send("before", "PERFORMER Ann") == "OK"
+    power_loss()
+    start([])
+    open_console("after")
+    expect send("after", "performer ann") == "ERR exists there's already a performer called ann"
+  })
+}
+
+test "a saved change is confirmed without waiting for the lines that were sent with it" {
+  with_server(() => {
+    open_console("desk")
+    set_disk_fault(:slow(1s))
+    response = write_bytes("desk", "PERFORMER ann\nPERFORMER bea\nPERFORMER cal\n", 1500ms)
+    expect response.bytes() == "OK\n"
+  })
+}
+
+test "a change that can't be saved is reported, and isn't seen" {
+  with_server(() => {
+    open_console("desk")
+    set_disk_fault(:full)
+    expect send("desk", "PERFORMER ann") == "ERR down that wasn't saved"
+    expect send("desk", "CAST") == "OK"
+    set_disk_fault(:ok)
+    expect send("desk", "PERFORMER ann") == "OK"
+  })
+}
+
 test "a change whose console was lost is shown only once it's saved, and is then sent out" {
   with_server(() => {
     prepare_night()
@@ -346,271 +431,6 @@ test "whatever fails, publishing happens whole or not at all, and once confirmed
   })
 }
 
-// ## Moments in the demo show
-
-const demo: Str = embed "../demo/harbor-lights.txt"
-
-// Sends lines that all have to be accepted, and returns the last one's reply.
-fn ask(script: Str) -> Text {
-  var response = ""
-  for line in script.lines() {
-    response = send("desk", line)
-    expect not response.contains("ERR ")
-  }
-
-  response
-}
-
-fn restart() {
-  power_loss()
-  start([])
-  scenarios.close("desk")
-  open_console("desk")
-}
-
-fn publish_latest() -> Text {
-  (_, some(verdict)) = ask("REVIEW").cut_text("OK proposal ") else panic("there's no proposal")
-  send("desk", "PUBLISH {verdict.cut(':').0}")
-}
-
-fn enter_moments() {
-  expect not send("desk", demo).contains("ERR ")
-  overview = ask("""
-    MOMENT LINE toast tavern 6:10-6:15 essential dev Raise the mug
-    MOMENT LIFT jig tavern 7:00-7:10 optional dev cleo
-    KNOWS eli DUTY toast
-    CLEAR jig dev cleo
-    CLEAR jig eli cleo
-    PROPOSE
-    """)
-  expect overview.contains("tavern (The Rusty Anchor): 9 as usual\n")
-    and overview.ends_with("ready")
-  expect ask("TRACK dev")
-    .contains("  6:10-6:15 line toast (tavern), during hornpipe-2: Raise the mug\n")
-  expect send("desk", "MOMENT ENTRANCE x tavern 6:00-6:05 optional dev").starts_with("ERR usage")
-  expect send("desk", "MOMENT PROP barrel tavern 6:00-6:05 optional dev").starts_with("ERR exists")
-}
-
-fn pass_moments_to_a_dancer_who_is_on() {
-  review = ask("OUT dev\nPROPOSE\nCUT hornpipe-2\nREVIEW tavern")
-  expect review.contains("""
-      recast    6:10-6:15 line toast: dev -> eli
-                  eli: during hornpipe-1
-
-    """)
-  expect ask("WHO toast").starts_with("  dev: is out\n  eli\n  sam: isn't on then\nOK")
-  expect send("desk", "GIVE toast sam") == "ERR unsafe no way was found to get sam on for toast"
-  expect ask("REVIEW tavern") == review
-}
-
-fn publish_moments_and_restart() {
-  _ = ask("CUT table-toss")
-  expect publish_latest().starts_with("OK")
-  restart()
-  expect ask("SHEET eli").contains("""
-      COVER   6:10-6:15 line toast (tavern) for dev, during hornpipe-1: Raise the mug
-      COVER   7:00-7:10 lift jig (tavern) for dev, lifting cleo, during hornpipe-1
-
-    """)
-  expect ask("SHEET cleo")
-    .starts_with("  PARTNER 7:00-7:10 lift jig (tavern), lifted by eli, during hornpipe-3\nOK")
-}
-
-fn expect_sam_has_the_toast() {
-  review = ask("REVIEW tavern")
-  expect review.contains("hornpipe-2: dev -> sam\n") and review.contains("toast: dev -> sam\n")
-  expect review.contains("TO CUT    5:00-5:30 prop tankards") and not review.contains("UNCOVERED")
-}
-
-fn bring_the_swing_on() {
-  _ = ask("FORGETS eli DUTY toast\nNIGHT saturday\nOUT ana bex dev\nPROPOSE")
-  expect_sam_has_the_toast()
-
-  expect ask("CUT hornpipe-2").contains("UNCOVERED 6:10-6:15 line toast")
-  expect publish_latest() == "ERR essential nobody covers toast"
-  _ = ask("UNDO hornpipe-2")
-  expect_sam_has_the_toast()
-}
-
-fn keep_a_moment_from_a_new_entrance() {
-  _ = ask("""
-    MOMENT PROP basket quay 0:00-0:10 essential cleo
-    NIGHT sunday
-    OUT ana
-    PROPOSE
-    GIVE fishwife-1 cleo
-    CUT fishwife-3
-    """)
-  expect publish_latest().starts_with("OK")
-  expect ask("SHEET cleo").starts_with("""
-      COVER   0:00-2:00 entrance fishwife-1 (quay) for ana, left to left in oilskin: Lead the basket line
-      SKIP    0:00-2:00 entrance fishwife-3 (quay): it's cut
-      KEEP    0:00-0:10 prop basket (quay), during fishwife-1
-      BETWEEN after fishwife-1, change oilskin to sailor and cross left to right (takes 1:25 of 3:40)
-
-    """)
-}
-
-fn time_a_moment_to_the_second() {
-  overview = ask("NIGHT monday\nMOMENT LINE hush tavern 7:10-7:30 optional cleo\nPROPOSE")
-  expect overview.ends_with("ready") and not overview.contains("recast")
-
-  expect ask("RETIME hush 7:10-7:31\nPROPOSE\nREVIEW tavern")
-    .contains("TO CUT    7:10-7:31 line hush")
-  expect ask("TRACK cleo").contains("  7:10-7:31 line hush (tavern), during nothing\n")
-
-  review = ask("RETIME hush 7:09-7:30\nPROPOSE\nGIVE hush cleo\nREVIEW tavern")
-  expect review.contains("as usual  7:09-7:30 line hush: cleo (given)\n")
-  expect review.contains("TO CUT    7:00-7:10 lift jig")
-  expect ask("WHO jig").starts_with(
-    "  dev lifting cleo: cleo is doing hush\n  eli lifting cleo: cleo is doing hush\nOK"
-  )
-}
-
-test "moments are entered, covered, published and retimed over four nights" {
-  with_server(() => {
-    open_console("desk")
-    enter_moments()
-    pass_moments_to_a_dancer_who_is_on()
-    publish_moments_and_restart()
-    bring_the_swing_on()
-    keep_a_moment_from_a_new_entrance()
-    time_a_moment_to_the_second()
-  })
-}
-
-// ## Replacing a performer
-
-fn hand_over_a_track() {
-  expect not send("desk", demo).contains("ERR ")
-  _ = ask("""
-    PERFORMER gus
-    ENTRANCE porter quay 0:00-2:00 essential gus sailor right right Stack the crates
-    MOMENT LINE heave quay 1:00-1:05 essential gus Heave ho
-    PROP candles ball 9:00-9:20 optional gus formal left left
-    KNOWS sam TRACK gus
-    KNOWS finn DUTY candles
-    """)
-  expect ask("REPLACE gus hal") == "OK"
-  expect send("desk", "TRACK gus").starts_with("ERR missing")
-  cast = ask("CAST")
-  expect cast.contains("  hal\n  sam (spare) knows ana, bex, dev, hal\n")
-    and not cast.contains("gus")
-  expect ask("TRACK hal") == """
-      0:00-2:00 entrance porter (quay), right to right in sailor: Stack the crates
-      1:00-1:05 line heave (quay), during porter: Heave ho
-      9:00-9:20 prop candles (ball), left to left in formal
-    OK
-    """
-
-  overview = ask("PROPOSE")
-  expect overview.contains("Quay): 8 as usual\n") and overview.ends_with("ready")
-  expect ask("WHO candles").lines().map(line => line.cut(':').0.trim())
-    == ["finn", "hal", "sam", "OK proposal 1"]
-}
-
-fn cover_the_newcomer() {
-  _ = ask("OUT hal\nPROPOSE\nCUT candles")
-  expect publish_latest().starts_with("OK")
-  expect ask("SHEET sam") == """
-      COVER   0:00-2:00 entrance porter (quay) for hal, right to right in sailor: Stack the crates
-      COVER   1:00-1:05 line heave (quay) for hal, during porter: Heave ho
-    OK sam, first-night: plan 3
-    """
-}
-
-fn refuse_bad_replacements() {
-  before = ask("STATUS") + ask("SHEET sam")
-  for (names, code) in [
-    ("hal", "usage"),
-    ("hal i_vy", "usage"),
-    ("gus ivy", "missing"),
-    ("gus sam", "missing"),
-    ("hal sam", "exists"),
-    ("hal HAL", "exists"),
-  ] {
-    expect send("desk", "REPLACE {names}").starts_with("ERR {code} ")
-  }
-
-  expect before.starts_with("  out: hal\n") and ask("STATUS") + ask("SHEET sam") == before
-}
-
-fn replace_someone_who_is_out_and_restart() {
-  _ = ask("CUT tankards\nREPLACE hal ivy")
-  restart()
-  expect ask("STATUS").starts_with("  out: nobody\n  proposal: none\n")
-  expect ask("SHEET sam").starts_with("  HOLD")
-  expect send("desk", "SHEET hal").starts_with("ERR missing")
-
-  expect ask("PROPOSE") == """
-      quay (Morning on the Quay): 8 as usual
-      tavern (The Rusty Anchor): 6 as usual, 1 cut
-      ball (The Admiral's Ball): 5 as usual
-    OK proposal 5: ready
-    """
-  expect ask("REVIEW tavern").contains("cut       5:00-5:30 prop tankards: bex\n")
-  expect ask("REVIEW ball").contains("as usual  9:00-9:20 prop candles: ivy\n")
-  expect send("desk", "UNDO candles").starts_with("ERR missing")
-  expect publish_latest().starts_with("OK")
-  for name in ["sam", "ivy"] {
-    expect ask("SHEET {name}").starts_with("  Your track is as usual.\nOK")
-  }
-}
-
-fn replace_a_spare_in_a_full_company() {
-  for number in 1..=92 { _ = ask("PERFORMER extra-{number}") }
-  expect send("desk", "PERFORMER jo").starts_with("ERR full")
-  expect ask("REPLACE extra-1 jo") == "OK"
-  cast = ask("CAST")
-  expect cast.count(" (spare)") == 93 and cast.lines().count(line => line.starts_with(" ")) == 100
-  expect cast.contains("  jo (spare)\n") and not cast.contains("extra-1 ")
-}
-
-test "a track is handed on twice, and a spare is replaced in a full company" {
-  with_server(() => {
-    open_console("desk")
-    hand_over_a_track()
-    cover_the_newcomer()
-    refuse_bad_replacements()
-    replace_someone_who_is_out_and_restart()
-    replace_a_spare_in_a_full_company()
-  })
-}
-
-test "a leaver's token is treated as a dropped performer's, and isn't the newcomer's" {
-  with_server(() => {
-    prepare_night()
-    _ = ask("PUBLISH 1")
-    expect send("phone", "LOGIN {sam_token}") == first_sheet
-    expect send("phone", "REPLACE sam zoe").starts_with("ERR denied")
-    _ = ask(each("DROP PERFORMER sam", "REPLACE sam zoe"))
-    gone = "ERR missing there's no performer called sam"
-    expect send("phone", "") == gone and send("tablet", "LOGIN {sam_token}") == gone
-  })
-}
-
-test "two captains who replace one leaver, or with one newcomer, at once don't both succeed" {
-  with_server(() => {
-    prepare_night()
-    open_console("wings")
-    (rival, refusal) = each(("ann joy", "ERR missing"), ("bea zoe", "ERR exists"))
-    (first, second) = simulate(only: [], () => {
-      tasks.all(() => send("desk", "REPLACE ann zoe"), () => send("wings", "REPLACE {rival}"))
-    })
-
-    (winner, loser) = if first == "OK" { (first, second) } else { (second, first) }
-    expect winner == "OK" and loser.starts_with(refusal)
-    expect ask("CAST")
-      == if first == "OK" {
-        "  bea\n  sam (spare) knows bea, zoe\n  zoe\nOK"
-      } else if rival == "ann joy" {
-        "  bea\n  joy\n  sam (spare) knows bea, joy\nOK"
-      } else {
-        "  ann\n  sam (spare) knows ann, zoe\n  zoe\nOK"
-      }
-  })
-}
-
 test "whatever fails, a track is handed over whole or not at all, and once confirmed is kept" {
   with_server(() => {
     prepare_night()
@@ -622,106 +442,5 @@ test "whatever fails, a track is handed over whole or not at all, and once confi
     expect send("wings", "WHO toast")
       .starts_with(if is_replaced { "  sam\n  zoe\nOK" } else { "  ann: is out\n  sam\nOK" })
     expect send("wings", "SHEET sam").starts_with("  HOLD") == is_replaced
-  })
-}
-
-// ## Putting the show back
-
-fn expect_eli_has_his_solo_and_the_toast() {
-  review = ask("REVIEW tavern")
-  expect review.contains("as usual  5:40-7:30 entrance hornpipe-1: eli\n")
-  expect review.contains("toast: dev -> eli\n")
-}
-
-test "a dancer who's back does his solo, and the line that the swing was covering from it" {
-  with_server(() => {
-    open_console("desk")
-    expect not send("desk", demo).contains("ERR ")
-    overview = ask("""
-      MOMENT LINE toast tavern 6:10-6:15 essential dev Raise the mug
-      KNOWS eli DUTY toast
-      KNOWS sam DUTY hornpipe-1
-      OUT dev
-      PROPOSE
-      CUT hornpipe-2
-      CUT table-toss
-      OUT eli
-      PROPOSE
-      IN eli
-      PROPOSE
-      """)
-    expect overview.ends_with("OK proposal 5: ready")
-    expect_eli_has_his_solo_and_the_toast()
-    expect ask("PUBLISH 5\nSHEET eli") == """
-        COVER   6:10-6:15 line toast (tavern) for dev, during hornpipe-1: Raise the mug
-      OK eli, first-night: plan 5
-      """
-
-    _ = ask("GIVE toast sam\nPROPOSE\nUNDO toast")
-    expect_eli_has_his_solo_and_the_toast()
-  })
-}
-
-test "a cut that absences forced is withdrawn when they end, even after a restart" {
-  with_server(() => {
-    open_console("desk")
-    expect ask("{trio}\nOUT ana cleo\nPROPOSE\nREVIEW s")
-      .contains("TO CUT    0:00-1:00 entrance bex-1")
-    _ = ask("CUT bex-1\nCUT bex-1")
-    restart()
-    expect ask("IN ana cleo\nPROPOSE") == "  s: 3 as usual\nOK proposal 4: ready"
-    expect send("desk", "UNDO bex-1").starts_with("ERR missing")
-    expect ask("PUBLISH 4\nSHEET bex").starts_with("  Your track is as usual.\nOK")
-  })
-}
-
-fn propose_with_three_out() {
-  open_console("desk")
-  expect not send("desk", demo).contains("ERR ")
-  expect ask("OUT ana bex dev\nPROPOSE").ends_with("3 TO CUT")
-}
-
-test "someone else's return leaves a cut that was chosen, and one whose cast are still out" {
-  with_server(() => {
-    propose_with_three_out()
-    _ = ask("CUT fishwife-2\nCUT hornpipe-2\nCUT table-toss\nCUT hornpipe-3\nIN ana")
-    expect ask("PROPOSE").ends_with("ready")
-    lines = ask("REVIEW quay").lines() + ask("REVIEW tavern").lines()
-    expect lines.filter(line => line.starts_with("  cut ")).map(line => line.words().list()[3])
-      == ["fishwife-2:", "hornpipe-2:", "hornpipe-3:", "table-toss:"]
-  })
-}
-
-test "a GIVE that's undone leaves the plan as it was, across a look, a refusal and a restart" {
-  with_server(() => {
-    propose_with_three_out()
-    _ = ask("GIVE fishwife-1 cleo\nREVIEW quay")
-    expect send("desk", "CUT bosun").starts_with("ERR essential")
-    restart()
-    expect ask("UNDO fishwife-1") == """
-        recast    0:00-2:00 entrance fishwife-1: ana -> sam
-        TO CUT    0:00-2:00 entrance fishwife-2: bex
-        as usual  0:00-2:00 entrance fishwife-3: cleo
-      OK proposal 3: 3 TO CUT
-      """
-  })
-}
-
-test "an unfinished line doesn't stop a performer from being put on hold, or a captain's reply" {
-  with_server(() => {
-    propose_with_three_out()
-    _ = ask("CUT fishwife-2\nCUT hornpipe-2\nCUT table-toss\nPUBLISH 4")
-    sheet = send("phone", "LOGIN {finn_token}")
-    open_console("wings")
-    for (connection, part) in [("phone", " "), ("wings", "STAT"), ("stranger", "LOGIN abc")] {
-      expect write_bytes(connection, part, 1s).bytes().is_empty()
-    }
-
-    scenarios.wait(70s)
-    _ = ask("OUT eli")
-    update = write_bytes("phone", "", 1s).bytes()
-    expect update.starts_with("  HOLD") and update.ends_with("{sheet}\n")
-    expect send("wings", "US") == ask("STATUS")
-    expect is_closed("stranger")
   })
 }
