@@ -19,6 +19,29 @@ fn publish_latest() -> Text {
 
 fn propose_with_three_out() { expect ask("OUT ana bex dev\nPROPOSE").ends_with("3 TO CUT") }
 
+// ## Publishing
+
+test "an empty book is ready to publish, with no sheets" {
+  with_server(() => {
+    open_console("desk")
+    expect ask("PROPOSE") == "OK proposal 1: ready"
+    expect ask("PUBLISH 1") == "OK published: 1, with sheets for nobody"
+  })
+}
+
+test "the cast keep to a published cut that's been undone, until the next PUBLISH" {
+  with_demo(() => {
+    expect ask("PROPOSE\nCUT tankards\nPUBLISH 2\nUNDO tankards\nSTATUS")
+      .contains("  proposal: 3\n  published: 2, with sheets for bex\n")
+    expect ask("SHEET bex") == """
+        SKIP    5:00-5:30 prop tankards (tavern): it's cut
+        BETWEEN after fishwife-2, change oilskin to sailor and cross left to right (takes 1:25 of 5:35)
+      OK bex, first-night: plan 2
+      """
+    expect ask("PUBLISH 3\nSHEET bex") == "  Your track is as usual.\nOK bex, first-night: plan 3"
+  })
+}
+
 // ## Moments
 
 fn enter_moments() {
@@ -184,6 +207,21 @@ test "someone else's return leaves a cut that was chosen, and one whose cast are
   })
 }
 
+test "a cut that a GIVE forced is withdrawn by anyone's return" {
+  with_demo(() => {
+    expect ask("OUT sam\nPROPOSE\nGIVE fishwife-1 cleo\nCUT fishwife-3\nIN sam\nPROPOSE")
+      .starts_with("  quay (Morning on the Quay): 4 as usual, 1 recast, 1 TO CUT\n")
+    expect ask("REVIEW quay").contains("fishwife-1: ana -> cleo (given)\n")
+  })
+}
+
+test "a lift's cut is withdrawn when one of its pair is back, though the other is still out" {
+  with_demo(() => {
+    expect ask("OUT bex dev\nPROPOSE\nCUT table-toss\nIN bex\nPROPOSE\nREVIEW tavern")
+      .contains("  TO CUT    7:35-7:50 lift table-toss: dev lifting bex\n")
+  })
+}
+
 // ## Trying a cast
 
 test "a GIVE that's undone leaves the plan as it was, across a look, a refusal and a restart" {
@@ -201,7 +239,26 @@ test "a GIVE that's undone leaves the plan as it was, across a look, a refusal a
   })
 }
 
+test "only the latest GIVE is taken back exactly" {
+  with_demo(() => {
+    propose_with_three_out()
+    expect ask("GIVE fishwife-1 cleo\nGIVE barrel eli\nUNDO barrel\nUNDO fishwife-1") == """
+        recast    0:00-2:00 entrance fishwife-1: ana -> cleo
+      OK proposal 5: 3 TO CUT
+      """
+  })
+}
+
 // ## Someone leaves
+
+test "a newcomer's lift goes to another pair until they're cleared for it" {
+  with_demo(() => {
+    expect ask("REPLACE finn hal\nPROPOSE").ends_with("OK proposal 1: ready")
+    expect ask("REVIEW ball")
+      .contains("  recast    12:05-12:25 lift swan: hal lifting ana -> eli lifting cleo\n")
+    expect ask("CLEAR swan hal ana\nPROPOSE").contains("  ball (The Admiral's Ball): 4 as usual\n")
+  })
+}
 
 fn replace_a_dancer() {
   _ = ask("""

@@ -103,6 +103,14 @@ test "the server won't start if a performer has a captain's token, or a name tha
   })
 }
 
+test "the server starts with a token that has a space, but that token never signs in" {
+  with_server(() => {
+    send_sigterm()
+    start(["CAPTAIN_TOKENS=kim:correct horse battery staple"])
+    expect send("desk", "LOGIN correct horse battery staple") == "ERR denied begin with LOGIN token"
+  })
+}
+
 test "LOGIN may begin after almost a minute, and then has another to arrive in" {
   with_server(() => {
     expect not write_bytes("desk", "", 55s).is_closed()
