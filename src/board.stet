@@ -5,11 +5,31 @@ import ./show { Cast, Duty, Name, Plan, Show }
 // A cast that a duty may be given. One with a lower cost is preferred.
 pub data Choice { cast: Cast, cost: Int }
 
+// The usual cast costs nothing, and a spare costs less than someone with a track of their own.
+pub fn Choice.new(duty: Duty, take cast: Cast, spares: Set<Name>) -> Choice {
+  var cost = 0
+  for part, name in cast {
+    if name != duty.usual_cast[part] {
+      cost += if spares.has(name) { 2 } else { 3 }
+    }
+  }
+
+  Choice { cast, cost }
+}
+
+pub fn Choice.is_usual(self) -> Bool { @cost == 0 }
+
 // A duty may be left open to make room for one of a higher rank.
 pub type Rank = optional | essential | given
 
 // Gives a duty one of its choices, or takes it away from everyone.
 pub data Move { duty: Int, choice: Int? }
+
+// The record of a move that has been made, with the choice that its duty had before.
+pub data Undo { duty: Int, former_choice: Int? }
+
+// The move that would give the duty its former cast again.
+pub fn Undo.former(self) -> Move { Move { duty: @duty, choice: @former_choice } }
 
 // One part of one duty.
 pub data Call { duty: Int, part: Int }
@@ -48,10 +68,9 @@ pub fn Board.new(show: Show, choices: [List<Choice>], ranks: [Rank], earlier: Pl
 
   for at, duty in show.duties {
     choice = choices[at].find_where(option => option.cast == earlier.cast(duty))
-    undo = board.make(Move { duty: at, choice })
-    if board.clash_near(undo) is not none or board.offstage(Move { duty: at, choice }) is not none {
-      _ = board.make(undo)
-    }
+    move = Move { duty: at, choice }
+    undo = board.make(move)
+    if board.clash_near(move) is not none or board.offstage(move) is not none { board.undo(undo) }
   }
 
   board
@@ -85,7 +104,7 @@ pub fn Board.current(self, duty: Int) -> Move { Move { duty, choice: @chosen[dut
 
 // The move that gives a duty its usual cast, if it may have them tonight.
 pub fn Board.usual(self, duty: Int) -> Move? {
-  Move { duty, choice: try @choices[duty].find_where(choice => choice.cost == 0) }
+  Move { duty, choice: try @choices[duty].find_where(choice => choice.is_usual()) }
 }
 
 // Whether a duty is open or recast, though its usual cast may have it tonight.
@@ -103,11 +122,10 @@ pub fn Board.cost(self, move: Move) -> Int {
 
 pub fn Board.is_moment(self, duty: Int) -> Bool { @show.duties[duty].is_moment() }
 
-// Returns the move that undoes this one.
-pub fn Board.make(edit self, move: Move) -> Move {
-  undo = Move { duty: move.duty, choice: replace(edit @chosen[move.duty], move.choice) }
+pub fn Board.make(edit self, move: Move) -> Undo {
+  undo = Undo { duty: move.duty, former_choice: replace(edit @chosen[move.duty], move.choice) }
   edit lists = if @show.duties[move.duty].is_moment() { @moments } else { @calls }
-  for performer in undo.cast(@choices) {
+  for performer in undo.former().cast(@choices) {
     edit calls = lists[performer]
     _ = calls.remove(calls.partition_point(call => call.duty < move.duty))
   }
@@ -123,17 +141,22 @@ pub fn Board.make(edit self, move: Move) -> Move {
   undo
 }
 
-// Finds a clash that a move may have caused, given its undo. Whoever lost the duty is checked too,
-// since it may have been their way across the stage.
-pub fn Board.clash_near(self, undo: Move) -> Clash? {
-  for move in [@current(undo.duty), undo] {
-    for performer in move.cast(@choices) {
-      calls = if @is_moment(move.duty) { @moments[performer] } else { @calls[performer] }
-      at = calls.partition_point(call => call.duty < move.duty)
-      for next in max(at, 1)..min(at + 2, calls.size) {
-        if not @can_follow(calls[next - 1], calls[next]) {
-          return Clash { performer, first: calls[next - 1], second: calls[next] }
-        }
+pub fn Board.undo(edit self, undo: Undo) { _ = @make(undo.former()) }
+
+// Finds a clash that a move may have caused. Whoever lost the duty is checked too, since it may
+// have been their way across the stage.
+pub fn Board.clash_after(self, undo: Undo) -> Clash? {
+  @clash_near(@current(undo.duty)) else @clash_near(undo.former())
+}
+
+// Finds a clash that one of a move's cast has, where its duty comes in the running order.
+pub fn Board.clash_near(self, move: Move) -> Clash? {
+  for performer in move.cast(@choices) {
+    calls = if @is_moment(move.duty) { @moments[performer] } else { @calls[performer] }
+    at = calls.partition_point(call => call.duty < move.duty)
+    for next in max(at, 1)..min(at + 2, calls.size) {
+      if not @can_follow(calls[next - 1], calls[next]) {
+        return Clash { performer, first: calls[next - 1], second: calls[next] }
       }
     }
   }
@@ -165,11 +188,11 @@ pub fn Board.leads_on(self, clash: Clash, move: Move) -> Bool {
     and @can_follow(clash.first, Call { duty: move.duty, part })
 }
 
-// The moments that a move may have left someone off stage for, given its undo.
-pub fn Board.moments_near(self, undo: Move) -> List<Int> {
+// The moments that a move may have left someone off stage for.
+pub fn Board.moments_at_risk(self, undo: Undo) -> List<Int> {
   if @is_moment(undo.duty) { return [undo.duty] }
   end = @show.duties[undo.duty].span.end
-  undo.cast(@choices).flat_map(performer => {
+  undo.former().cast(@choices).flat_map(performer => {
     calls = @moments[performer]
     first = calls.partition_point(call => call.duty < undo.duty)
     last = calls.partition_point(call => @show.duties[call.duty].span.start < end)

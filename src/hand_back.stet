@@ -1,11 +1,11 @@
 // Gives a duty back to its usual cast, by releasing whatever is in the way and handing that to
 // people who are then free for it. They're never asked to give anything up in turn, so the search
 // is short, and can afford to be made for every duty.
-import ./board { Board, Clash, Move, Outcome }
+import ./board { Board, Clash, Move, Outcome, Undo }
 
 type Search {
   effort_left: Int,
-  undos: List<Move> = [],  // The first is for the duty that's going back.
+  undos: List<Undo> = [],  // The first is for the duty that's going back.
   detours_left: Int = 0,
   was_cut_short: Bool = false,
   staying: List<Int> = [],  // duties whose release has been tried, and needn't be in another order
@@ -46,7 +46,7 @@ fn Search.make(edit self, edit board: Board, move: Move) {
 }
 
 fn Search.rewind(edit self, edit board: Board, size: Int) {
-  for undo in reverse @undos.split_off(size) { _ = board.make(undo) }
+  for undo in reverse @undos.split_off(size) { board.undo(undo) }
 }
 
 // Returns true if everything can be handed over after these moves. There's no clash near the first
@@ -69,7 +69,7 @@ fn Search.try_moves(edit self, edit board: Board, moves: [Move], checked: Int) -
 fn Search.mend(edit self, edit board: Board, checked: Int) -> Bool {
   for undo in @undos[checked..] {
     @effort_left -= 1
-    if board.clash_near(undo) is some(clash) { return @mend_clash(edit board, clash, checked) }
+    if board.clash_after(undo) is some(clash) { return @mend_clash(edit board, clash, checked) }
   }
 
   release = @undos.first_where(undo => board.chosen[undo.duty] is none)
@@ -77,9 +77,8 @@ fn Search.mend(edit self, edit board: Board, checked: Int) -> Bool {
   @hand_over(edit board, release)
 }
 
-// `release` is the undo that has the duty's former cast.
-fn Search.hand_over(edit self, edit board: Board, release: Move) -> Bool {
-  for offer in @offers(board, release) {
+fn Search.hand_over(edit self, edit board: Board, release: Undo) -> Bool {
+  for offer in @offers(board, release.former()) {
     @troubled.swap_remove(release.duty)
     if @try_moves(edit board, [offer], @undos.size) { return true }
 
@@ -118,7 +117,7 @@ fn Search.offers(edit self, board: Board, former: Move) -> List<Move> {
 // that can stay where they were go first, and then those that the fewest people know.
 fn Search.release_moments(edit self, edit board: Board) -> Bool {
   if board.is_moment(@undos[@undos.size - 1].duty) { return true }
-  releases = Set.of(@undos.flat_map(undo => board.moments_near(undo)))
+  releases = Set.of(@undos.flat_map(undo => board.moments_at_risk(undo)))
     .keys()
     .sorted_by(at => (board.offstage(board.current(at)) is not none, board.choices[at].size))
     .map(duty => Move { duty, choice: none })
@@ -136,7 +135,7 @@ fn Search.mend_clash(edit self, edit board: Board, clash: Clash, checked: Int) -
 
   var detours = List<Move>()
   for release in between.filter(undo => board.chosen[undo.duty] is none) {
-    detours.append(@offers(board, release).filter(offer => board.leads_on(clash, offer)))
+    detours.append(@offers(board, release.former()).filter(offer => board.leads_on(clash, offer)))
   }
 
   if not @undos[1..].any(undo => ends.has(undo.duty)) {

@@ -4,7 +4,7 @@
 // it with another move, and so on. Shorter chains of moves are tried first, so few people are
 // disturbed. Every way to mend a clash is tried, so a search that finishes has missed nothing.
 // Once there's no clash, it does the same for each moment that someone isn't on for.
-import ./board { Board, Choice, Clash, Move, Outcome, Rank }
+import ./board { Board, Choice, Clash, Move, Outcome, Rank, Undo }
 import ./hand_back
 import ./show { Cast, Duty, Name, Plan, Show }
 
@@ -65,19 +65,10 @@ fn rank_of(duty: Duty, ruling: Ruling?) -> Rank {
   if duty.need is :essential { :essential } else { :optional }
 }
 
-// The usual cast costs nothing, and a spare costs less than someone with a track of their own.
 fn choices_for(show: Show, absent: Set<Name>, spares: Set<Name>, duty: Duty) -> List<Choice> {
   var choices = List<Choice>()
-  for cast in show.casts_for(duty) {
-    if cast.any(name => absent.has(name)) { continue }
-    var cost = 0
-    for part, name in cast {
-      if name != duty.usual_cast[part] {
-        cost += if spares.has(name) { 2 } else { 3 }
-      }
-    }
-
-    choices.push(Choice { cast, cost })
+  for cast in take show.casts_for(duty) {
+    if not cast.any(name => absent.has(name)) { choices.push(Choice(duty, cast, spares)) }
   }
 
   choices
@@ -141,7 +132,7 @@ fn is_wanted(board: Board, goal: Goal, duty: Int) -> Bool {
 type Search {
   goal: Goal,
   effort_left: Int,
-  undos: List<Move> = [],  // for the chain of moves so far, in which no duty moves twice
+  undos: List<Undo> = [],  // for the chain of moves so far, in which no duty moves twice
   was_cut_short: Bool = false,
   // entrances that the chain has given for a moment's sake, and won't drop
   ways_on: List<Int> = [],
@@ -177,7 +168,7 @@ fn Search.try_each(edit self, edit board: Board, take moves: List<Move>, max_rec
     // allow(may-not-terminate): each level moves another duty, and a chain moves none twice.
     if @mend(edit board, max_recasts) { return true }
     _ = @undos.pop()
-    _ = board.make(undo)
+    board.undo(undo)
   }
 
   false
@@ -204,7 +195,7 @@ fn Search.recasts(self, board: Board) -> Int {
 fn Search.find_clash(edit self, board: Board) -> Clash? {
   for undo in reverse @undos {
     @effort_left -= 4
-    if board.clash_near(undo) is some(clash) { return clash }
+    if board.clash_after(undo) is some(clash) { return clash }
   }
 
   none
@@ -231,7 +222,7 @@ fn Search.moves_of(edit self, board: Board, duty: Int) -> List<Move> {
 
   var moves = List<Move>()
   for at, choice in board.choices[duty] {
-    if board.chosen[duty] != at and (@goal is :cover(_) or choice.cost == 0) {
+    if board.chosen[duty] != at and (@goal is :cover(_) or choice.is_usual()) {
       moves.push(Move { duty, choice: at })
     }
   }
@@ -253,7 +244,7 @@ data Stranding { moment: Int, performer: Name }
 
 fn Search.find_stranding(edit self, board: Board) -> Stranding? {
   for undo in reverse @undos {
-    moments = board.moments_near(undo)
+    moments = board.moments_at_risk(undo)
     @effort_left -= moments.size
     for moment in moments {
       if board.offstage(board.current(moment)) is some(performer) {
