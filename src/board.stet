@@ -37,9 +37,6 @@ pub data Call { duty: Int, part: Int }
 // A performer can't get from one call to their next, or has two moments at once.
 pub data Clash { performer: Name, first: Call, second: Call }
 
-// How a search of the board ends.
-pub type Outcome = found | impossible | gave_up
-
 pub type Board {
   pub readonly show: read Show,
   pub readonly choices: [List<Choice>],

@@ -1,23 +1,24 @@
 // Gives a duty back to its usual cast, by releasing whatever is in the way and handing that to
 // people who are then free for it. They're never asked to give anything up in turn, so the search
 // is short, and can afford to be made for every duty.
-import ./board { Board, Clash, Move, Outcome, Undo }
+import ./attempt { Attempt, Outcome }
+import ./board { Board, Clash, Move, Undo }
+
+// A move edits the calls of its duty's old cast and its new one, and so does undoing it.
+const effort_per_move = 4
 
 type Search {
-  effort_left: Int,
-  undos: List<Undo> = [],  // The first is for the duty that's going back.
+  attempt: Attempt,  // Its first move is the one that gives the duty back.
   detours_left: Int = 0,
-  was_cut_short: Bool = false,
   staying: List<Int> = [],  // duties whose release has been tried, and needn't be in another order
-  troubled: Set<Int> = Set(),  // duties that a failure has involved since they were handed over
 }
 
 // Returns the effort that's left too. The board is left as it was unless a way is found.
 pub fn run(edit board: Board, duty: Int, effort: Int) -> (Outcome, Int) {
-  var search = Search { effort_left: effort }
+  var search = Search { attempt: Attempt(effort) }
   outcome = search.run(edit board, duty)
-  if outcome is not :found { search.rewind(edit board, 0) }
-  (outcome, search.effort_left)
+  if outcome is not :found { search.attempt.rewind(edit board, 0) }
+  (outcome, search.attempt.effort_left)
 }
 
 fn Search.run(edit self, edit board: Board, duty: Int) -> Outcome {
@@ -30,64 +31,53 @@ fn Search.run(edit self, edit board: Board, duty: Int) -> Outcome {
     @make(edit board, Move { duty: other.duty, choice: none })
   }
 
-  while @effort_left > 0 {
-    @was_cut_short = false
+  while @attempt.begin_round() {
     if @mend(edit board, 0) { return :found }
-    if not @was_cut_short { return :impossible }
     @detours_left += 1
   }
 
-  :gave_up
+  @attempt.failure()
 }
 
 fn Search.make(edit self, edit board: Board, move: Move) {
-  @effort_left -= 4
-  @undos.push(board.make(move))
-}
-
-fn Search.rewind(edit self, edit board: Board, size: Int) {
-  for undo in reverse @undos.split_off(size) { board.undo(undo) }
+  @attempt.spend(effort_per_move)
+  @attempt.make(edit board, move)
 }
 
 // Returns true if everything can be handed over after these moves. There's no clash near the first
 // `checked` of the moves so far.
 fn Search.try_moves(edit self, edit board: Board, moves: [Move], checked: Int) -> Bool {
-  if @effort_left <= 0 {
-    @was_cut_short = true
-    return false
-  }
-
-  size = @undos.size
+  if @attempt.must_stop() { return false }
+  count = @attempt.undos.size
   for move in moves { @make(edit board, move) }
 
   // allow(may-not-terminate): each level moves a duty, and none is released or handed over twice.
   if @mend(edit board, checked) { return true }
-  @rewind(edit board, size)
+  @attempt.rewind(edit board, count)
   false
 }
 
 fn Search.mend(edit self, edit board: Board, checked: Int) -> Bool {
-  for undo in @undos[checked..] {
-    @effort_left -= 1
-    if board.clash_after(undo) is some(clash) { return @mend_clash(edit board, clash, checked) }
+  for at in checked..@attempt.undos.size {
+    @attempt.spend(1)
+    clash = board.clash_after(@attempt.undos[at]) else continue
+    return @mend_clash(edit board, clash, checked)
   }
 
-  release = @undos.first_where(undo => board.chosen[undo.duty] is none)
+  release = @attempt.undos.first_where(undo => board.chosen[undo.duty] is none)
     else return @release_moments(edit board)
   @hand_over(edit board, release)
 }
 
 fn Search.hand_over(edit self, edit board: Board, release: Undo) -> Bool {
   for offer in @offers(board, release.former()) {
-    @troubled.swap_remove(release.duty)
-    if @try_moves(edit board, [offer], @undos.size) { return true }
-
-    // If what failed didn't involve this duty, it would fail whoever did it.
-    if not @troubled.has(release.duty) { return false }
+    @attempt.acquit(release.duty)
+    if @try_moves(edit board, [offer], @attempt.undos.size) { return true }
+    if not @attempt.is_suspect(release.duty) { return false }
   }
 
-  @effort_left -= board.entrances_around[release.duty].size
-  @troubled.extend(board.entrances_around[release.duty])
+  @attempt.spend(board.entrances_around[release.duty].size)
+  @attempt.suspect(board.entrances_around[release.duty])
   false
 }
 
@@ -97,7 +87,7 @@ fn Search.offers(edit self, board: Board, former: Move) -> List<Move> {
   duty = former.duty
   had = former.cast(board.choices)
   owners = had.filter(name => board.show.duties[duty].usual_cast.has(name))
-  @effort_left -= board.choices[duty].size
+  @attempt.spend(board.choices[duty].size)
   moves: List<Move> = if former == board.usual(duty) {
     [former]
   } else {
@@ -116,12 +106,12 @@ fn Search.offers(edit self, board: Board, former: Move) -> List<Move> {
 // Once the entrances are settled, the moments that were done from them are shared out again. Those
 // that can stay where they were go first, and then those that the fewest people know.
 fn Search.release_moments(edit self, edit board: Board) -> Bool {
-  if board.is_moment(@undos[@undos.size - 1].duty) { return true }
-  releases = Set.of(@undos.flat_map(undo => board.moments_at_risk(undo)))
+  if board.is_moment(@attempt.undos[@attempt.undos.size - 1].duty) { return true }
+  releases = Set.of(@attempt.undos.flat_map(undo => board.moments_at_risk(undo)))
     .keys()
     .sorted_by(at => (board.offstage(board.current(at)) is not none, board.choices[at].size))
     .map(duty => Move { duty, choice: none })
-  releases.is_empty() or @try_moves(edit board, releases, @undos.size)
+  releases.is_empty() or @try_moves(edit board, releases, @attempt.undos.size)
 }
 
 // Most clashes just mean that someone isn't free. But a released duty may be a way across the stage
@@ -129,16 +119,16 @@ fn Search.release_moments(edit self, edit board: Board) -> Bool {
 // These detours are only tried if nothing simpler works.
 fn Search.mend_clash(edit self, edit board: Board, clash: Clash, checked: Int) -> Bool {
   ends = [clash.first.duty, clash.second.duty]
-  between = @undos.filter(undo => board.lies_within(clash, undo.duty))
-  @troubled.extend(ends)
-  @troubled.extend(between.map(undo => undo.duty))
+  between = @attempt.undos.filter(undo => board.lies_within(clash, undo.duty))
+  @attempt.suspect(ends)
+  @attempt.suspect(between.map(undo => undo.duty))
 
   var detours = List<Move>()
   for release in between.filter(undo => board.chosen[undo.duty] is none) {
     detours.append(@offers(board, release.former()).filter(offer => board.leads_on(clash, offer)))
   }
 
-  if not @undos[1..].any(undo => ends.has(undo.duty)) {
+  if not @attempt.undos[1..].any(undo => ends.has(undo.duty)) {
     for duty in ends.filter(end => not @staying.has(end)) {
       if @offers(board, board.current(duty)).size > 1 { detours.push(Move { duty, choice: none }) }
     }
@@ -146,7 +136,7 @@ fn Search.mend_clash(edit self, edit board: Board, clash: Clash, checked: Int) -
 
   if detours.is_empty() { return false }
   if @detours_left == 0 {
-    @was_cut_short = true
+    @attempt.cut_short()
     return false
   }
 

@@ -4,13 +4,16 @@
 // it with another move, and so on. Shorter chains of moves are tried first, so few people are
 // disturbed. Every way to mend a clash is tried, so a search that finishes has missed nothing.
 // Once there's no clash, it does the same for each moment that someone isn't on for.
-import ./board { Board, Choice, Clash, Move, Outcome, Rank, Undo }
+import ./attempt { Attempt, Outcome }
+import ./board { Board, Choice, Clash, Move, Rank }
 import ./hand_back
 import ./show { Cast, Duty, Name, Plan, Show }
 
-// The work that one pass over the open duties may do, in calls and choices that it looks at. The
-// problem is NP-hard, so a search has to be able to give up.
+// The effort that one pass over the duties may spend.
 const effort_per_pass = 4_000_000
+
+// Checking a move looks at the call before it and the call after, for the new cast and the old.
+const effort_per_check = 4
 
 // What the captain has decided about a duty, which the planner can't change. A cut is forced if
 // the proposal had already left the duty open, and otherwise it's the captain's own choice.
@@ -97,9 +100,9 @@ fn pursue(edit board: Board, goal: Goal, effort: Int) -> List<Int> {
   duties = board.duties_where(duty => is_wanted(board, goal, duty))
   run_pass(edit board, duties, effort, (current, duty, share) => {
     if not is_wanted(current, goal, duty) { return (:found, share) }
-    var search = Search { goal, effort_left: share }
+    var search = Search { goal, attempt: Attempt(share) }
     outcome = search.run(edit current, duty)
-    (outcome, search.effort_left)
+    (outcome, search.attempt.effort_left)
   })
 }
 
@@ -131,44 +134,36 @@ fn is_wanted(board: Board, goal: Goal, duty: Int) -> Bool {
 
 type Search {
   goal: Goal,
-  effort_left: Int,
-  undos: List<Undo> = [],  // for the chain of moves so far, in which no duty moves twice
-  was_cut_short: Bool = false,
-  // entrances that the chain has given for a moment's sake, and won't drop
-  ways_on: List<Int> = [],
-  troubled: Set<Int> = Set(),  // moments that have needed mending since they were last handed over
+  attempt: Attempt,         // Its moves are the chain so far, in which no duty moves twice.
+  ways_on: List<Int> = [],  // entrances that were given for a moment's sake, and mustn't be dropped
 }
 
 // The board is left as it was unless a chain is found.
 fn Search.run(edit self, edit board: Board, duty: Int) -> Outcome {
   first_moves = @moves_of(board, duty).filter(move => move.choice is not none)
   var max_recasts = 0  // The first round only looks for a cast who are free.
-  while @effort_left > 0 {
-    @was_cut_short = false
+  while @attempt.begin_round() {
     if @try_each(edit board, first_moves, max_recasts) { return :found }
-    if not @was_cut_short { return :impossible }
+
+    // Each round repeats the last one's work. So short chains grow by one, which disturbs the
+    // fewest people, and long ones by a third, which takes few rounds to reach any length.
     max_recasts += max(1, max_recasts / 3)
   }
 
-  :gave_up
+  @attempt.failure()
 }
 
 // Returns true if one of these moves begins a chain that leaves no clash.
 fn Search.try_each(edit self, edit board: Board, take moves: List<Move>, max_recasts: Int) -> Bool {
   moves.sort_by(move => board.cost(move))
+  count = @attempt.undos.size
   for move in moves {
-    if @effort_left <= 0 {
-      @was_cut_short = true
-      return false
-    }
-
-    undo = board.make(move)
-    @undos.push(undo)
+    if @attempt.must_stop() { return false }
+    @attempt.make(edit board, move)
 
     // allow(may-not-terminate): each level moves another duty, and a chain moves none twice.
     if @mend(edit board, max_recasts) { return true }
-    _ = @undos.pop()
-    board.undo(undo)
+    @attempt.rewind(edit board, count)
   }
 
   false
@@ -178,24 +173,24 @@ fn Search.try_each(edit self, edit board: Board, take moves: List<Move>, max_rec
 // many reshuffles, which could otherwise use up the effort first. Its own pass tries it again.
 fn Search.mend(edit self, edit board: Board, max_recasts: Int) -> Bool {
   clash = @find_clash(board) else return @mend_moments(edit board, max_recasts)
-  if board.is_moment(clash.first.duty) { @troubled.extend([clash.first.duty, clash.second.duty]) }
+  if board.is_moment(clash.first.duty) { @attempt.suspect([clash.first.duty, clash.second.duty]) }
   if @recasts(board) < max_recasts {
     return @try_each(edit board, @remedies(board, clash), max_recasts)
   }
 
-  @was_cut_short = true
+  @attempt.cut_short()
   drops = [clash.first, clash.second].filter_map(call => @drop_of(board, call.duty))
   max_recasts > 0 and @try_each(edit board, drops, max_recasts)
 }
 
 fn Search.recasts(self, board: Board) -> Int {
-  @undos.count(undo => board.chosen[undo.duty] is not none)
+  @attempt.undos.count(undo => board.chosen[undo.duty] is not none)
 }
 
 fn Search.find_clash(edit self, board: Board) -> Clash? {
-  for undo in reverse @undos {
-    @effort_left -= 4
-    if board.clash_after(undo) is some(clash) { return clash }
+  for at in reverse 0..@attempt.undos.size {
+    @attempt.spend(effort_per_check)
+    if board.clash_after(@attempt.undos[at]) is some(clash) { return clash }
   }
 
   none
@@ -207,7 +202,7 @@ fn Search.remedies(edit self, board: Board, clash: Clash) -> List<Move> {
   var moves = @moves_of(board, clash.first.duty)
   moves.append(@moves_of(board, clash.second.duty))
   for duty in clash.first.duty + 1..clash.second.duty {
-    @effort_left -= 1
+    @attempt.spend(1)
     if not board.lies_within(clash, duty) { continue }
     moves.append(@moves_of(board, duty).filter(move => board.leads_on(clash, move)))
   }
@@ -217,8 +212,8 @@ fn Search.remedies(edit self, board: Board, clash: Clash) -> List<Move> {
 
 // The moves of one duty that the goal allows.
 fn Search.moves_of(edit self, board: Board, duty: Int) -> List<Move> {
-  @effort_left -= 1 + board.choices[duty].size
-  if @undos.any(undo => undo.duty == duty) { return [] }
+  @attempt.spend(1 + board.choices[duty].size)
+  if @attempt.undos.any(undo => undo.duty == duty) { return [] }
 
   var moves = List<Move>()
   for at, choice in board.choices[duty] {
@@ -243,9 +238,9 @@ fn Search.drop_of(self, board: Board, duty: Int) -> Move? {
 data Stranding { moment: Int, performer: Name }
 
 fn Search.find_stranding(edit self, board: Board) -> Stranding? {
-  for undo in reverse @undos {
-    moments = board.moments_at_risk(undo)
-    @effort_left -= moments.size
+  for at in reverse 0..@attempt.undos.size {
+    moments = board.moments_at_risk(@attempt.undos[at])
+    @attempt.spend(moments.size)
     for moment in moments {
       if board.offstage(board.current(moment)) is some(performer) {
         return Stranding { moment, performer }
@@ -260,9 +255,9 @@ fn Search.find_stranding(edit self, board: Board) -> Stranding? {
 // strand many, so handing them over doesn't count toward a chain's length.
 fn Search.mend_moments(edit self, edit board: Board, max_recasts: Int) -> Bool {
   Stranding { moment, performer } = @find_stranding(board) else return true
-  @troubled.add(moment)
+  @attempt.suspect([moment])
   if max_recasts == 0 {
-    @was_cut_short = true
+    @attempt.cut_short()
     return false
   }
 
@@ -272,11 +267,9 @@ fn Search.mend_moments(edit self, edit board: Board, max_recasts: Int) -> Bool {
   handovers =
     @moves_of(board, moment).sorted_by(move => (board.offstage(move) is not none, board.cost(move)))
   for handover in handovers {
-    @troubled.swap_remove(moment)
+    @attempt.acquit(moment)
     if @try_each(edit board, [handover], max_recasts + 1) { return true }
-
-    // If the chain failed without this moment being in its way, it would fail whoever did it.
-    if not @troubled.has(moment) { return false }
+    if not @attempt.is_suspect(moment) { return false }
   }
 
   @bring_on(edit board, performer, moment, max_recasts)
@@ -291,20 +284,16 @@ fn Search.bring_on(
   max_recasts: Int,
 ) -> Bool {
   if @recasts(board) >= max_recasts {
-    @was_cut_short = true
+    @attempt.cut_short()
     return false
   }
 
-  @effort_left -= board.entrances_around[moment].size
+  @attempt.spend(board.entrances_around[moment].size)
   entrances = board.entrances_around[moment].sorted_by(
     at => (not board.show.duties[at].usual_cast.has(performer), board.chosen[at] is not none)
   )
   for entrance in entrances {
-    if @effort_left <= 0 {
-      @was_cut_short = true
-      return false
-    }
-
+    if @attempt.must_stop() { return false }
     moves = @moves_of(board, entrance).filter(move => move.cast(board.choices).has(performer))
     @ways_on.push(entrance)
     if @try_each(edit board, moves, max_recasts) { return true }
