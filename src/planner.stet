@@ -1,19 +1,13 @@
-// Proposes who does each duty tonight.
-//
-// It works as a captain would. It gives an open duty to someone, and if that makes a clash, mends
-// it with another move, and so on. Shorter chains of moves are tried first, so few people are
-// disturbed. Every way to mend a clash is tried, so a search that finishes has missed nothing.
-// Once there's no clash, it does the same for each moment that someone isn't on for.
-import ./attempt { Attempt, Outcome }
-import ./board { Board, Choice, Clash, Move, Rank }
-import ./hand_back
+// Proposes who does each duty tonight. It starts from the plan before, covers the open duties from
+// the highest rank down, and gives back to their usual casts those that can go back.
+import ./attempt { Outcome }
+import ./board { Board, Choice, Rank }
+import ./handover
+import ./reshuffle
 import ./show { Cast, Duty, Name, Plan, Show }
 
 // The effort that one pass over the duties may spend.
 const effort_per_pass = 4_000_000
-
-// Checking a move looks at the call before it and the call after, for the new cast and the old.
-const effort_per_check = 4
 
 // What the captain has decided about a duty, which the planner can't change. A cut is forced if
 // the proposal had already left the duty open, and otherwise it's the captain's own choice.
@@ -23,10 +17,6 @@ pub data Split {
   plan: Plan = Plan {},
   gave_up_on: Set<Name> = Set(),  // duties that a longer search might cover, or give back
 }
-
-// A search either covers a duty by any moves, or returns one to its usual cast by moves that all do
-// the same.
-type Goal = cover(Rank) | restore(moments: Bool)
 
 pub fn propose(
   show: Show,
@@ -44,11 +34,16 @@ pub fn propose(
   ranks = show.duties.map(duty => rank_of(duty, rulings.get(duty.name)))
   var board = Board(show, choices, ranks, earlier), left_open = List<Int>()
 
-  restore(edit board, effort)
-  for rank in reverse Rank.all { left_open.append(pursue(edit board, :cover(rank), effort)) }
+  // Usual casts take their duties before any cover is looked for.
+  give_back_by_reshuffles(edit board, effort)
+  for rank in reverse Rank.all {
+    open = board.duties_where(duty => ranks[duty] == rank and board.chosen[duty] is none)
+    left_open.append(run_pass(edit board, open, effort, reshuffle.cover))
+  }
 
   // A later move may have made an earlier one unnecessary.
-  left_recast = give_back(edit board, effort)
+  give_back_by_reshuffles(edit board, effort)
+  left_recast = give_back_by_handovers(edit board, effort)
 
   gave_up_on = left_open.filter(duty => board.chosen[duty] is none)
     + left_recast.filter(duty => board.chosen[duty] is not none)
@@ -77,37 +72,9 @@ fn choices_for(show: Show, absent: Set<Name>, spares: Set<Name>, duty: Duty) -> 
   choices
 }
 
-// An entrance takes its moments back with it, so it needs their shares of the effort too.
-fn restore(edit board: Board, effort: Int) {
-  for moments in [false, true] { _ = pursue(edit board, :restore(moments), effort) }
-}
-
-// Gives back every duty that can go back, and returns those that it gave up on. One's return may
-// clear the way for another's. Each round but the last leaves fewer away, so this ends.
-fn give_back(edit board: Board, effort: Int) -> List<Int> {
-  restore(edit board, effort)
-  loop {
-    away = board.duties_where(duty => board.is_away(duty))
-
-    // Most need far less than their share, so the few that need more get a pass to themselves.
-    hard = run_pass(edit board, away, effort, hand_back.run)
-    gave_up_on = run_pass(edit board, hard, effort, hand_back.run)
-    if away.all(duty => board.is_away(duty)) { return gave_up_on }
-  }
-}
-
-fn pursue(edit board: Board, goal: Goal, effort: Int) -> List<Int> {
-  duties = board.duties_where(duty => is_wanted(board, goal, duty))
-  run_pass(edit board, duties, effort, (current, duty, share) => {
-    if not is_wanted(current, goal, duty) { return (:found, share) }
-    var search = Search { goal, attempt: Attempt(share) }
-    outcome = search.run(edit current, duty)
-    (outcome, search.attempt.effort_left)
-  })
-}
-
 // Searches for each duty, and returns those that it gave up on. Each gets an even share of the
-// effort that's left, so a hopeless one can't starve the rest.
+// effort that's left, so a hopeless one can't starve the rest. `search` returns the effort that it
+// didn't spend, and leaves the board as it was unless it finds a way.
 fn run_pass(
   edit board: Board,
   duties: [Int],
@@ -125,180 +92,33 @@ fn run_pass(
   gave_up_on
 }
 
-fn is_wanted(board: Board, goal: Goal, duty: Int) -> Bool {
-  match goal {
-    :cover(rank) => board.ranks[duty] == rank and board.chosen[duty] is none
-    :restore(moments) => board.is_moment(duty) == moments and board.is_away(duty)
+// ## Giving duties back
+// This takes two searches, since each finds ways that the other can't.
+//
+// A reshuffle moves any number of duties at once, but only to their usual casts. So it can undo a
+// ring in which each performer has the next one's duty, and nobody is free until they all move.
+//
+// A handover passes what's in the way to other covers, as it must if that belongs to someone who's
+// out. But those covers have to be free already. A reshuffle that could use any cover would do
+// both jobs, but it rechecks its whole chain at each step, and can't be afforded for every duty.
+
+// Entrances go first. One takes its moments back with it, so it needs their shares of the effort.
+fn give_back_by_reshuffles(edit board: Board, effort: Int) {
+  for is_moment in [false, true] {
+    away = board.duties_where(duty => board.is_moment(duty) == is_moment and board.is_away(duty))
+    _ = run_pass(edit board, away, effort, reshuffle.give_back)
   }
 }
 
-type Search {
-  goal: Goal,
-  attempt: Attempt,         // Its moves are the chain so far, in which no duty moves twice.
-  ways_on: List<Int> = [],  // entrances that were given for a moment's sake, and mustn't be dropped
-}
+// Returns the duties that it gave up on. One's return may clear the way for another's, so this
+// repeats. Each time but the last leaves fewer away, so it ends.
+fn give_back_by_handovers(edit board: Board, effort: Int) -> List<Int> {
+  loop {
+    away = board.duties_where(duty => board.is_away(duty))
 
-// The board is left as it was unless a chain is found.
-fn Search.run(edit self, edit board: Board, duty: Int) -> Outcome {
-  first_moves = @moves_of(board, duty).filter(move => move.choice is not none)
-  var max_recasts = 0  // The first round only looks for a cast who are free.
-  while @attempt.begin_round() {
-    if @try_each(edit board, first_moves, max_recasts) { return :found }
-
-    // Each round repeats the last one's work. So short chains grow by one, which disturbs the
-    // fewest people, and long ones by a third, which takes few rounds to reach any length.
-    max_recasts += max(1, max_recasts / 3)
+    // Most need far less than their share, so the few that need more get a pass to themselves.
+    hard = run_pass(edit board, away, effort, handover.give_back)
+    gave_up_on = run_pass(edit board, hard, effort, handover.give_back)
+    if away.all(duty => board.is_away(duty)) { return gave_up_on }
   }
-
-  @attempt.failure()
-}
-
-// Returns true if one of these moves begins a chain that leaves no clash.
-fn Search.try_each(edit self, edit board: Board, take moves: List<Move>, max_recasts: Int) -> Bool {
-  moves.sort_by(move => board.cost(move))
-  count = @attempt.undos.size
-  for move in moves {
-    if @attempt.must_stop() { return false }
-    @attempt.make(edit board, move)
-
-    // allow(may-not-terminate): each level moves another duty, and a chain moves none twice.
-    if @mend(edit board, max_recasts) { return true }
-    @attempt.rewind(edit board, count)
-  }
-
-  false
-}
-
-// Dropping a lesser duty doesn't count toward a chain's length. There are few ways to do it, and
-// many reshuffles, which could otherwise use up the effort first. Its own pass tries it again.
-fn Search.mend(edit self, edit board: Board, max_recasts: Int) -> Bool {
-  clash = @find_clash(board) else return @mend_moments(edit board, max_recasts)
-  if board.is_moment(clash.first.duty) { @attempt.suspect([clash.first.duty, clash.second.duty]) }
-  if @recasts(board) < max_recasts {
-    return @try_each(edit board, @remedies(board, clash), max_recasts)
-  }
-
-  @attempt.cut_short()
-  drops = [clash.first, clash.second].filter_map(call => @drop_of(board, call.duty))
-  max_recasts > 0 and @try_each(edit board, drops, max_recasts)
-}
-
-fn Search.recasts(self, board: Board) -> Int {
-  @attempt.undos.count(undo => board.chosen[undo.duty] is not none)
-}
-
-fn Search.find_clash(edit self, board: Board) -> Clash? {
-  for at in reverse 0..@attempt.undos.size {
-    @attempt.spend(effort_per_check)
-    if board.clash_after(@attempt.undos[at]) is some(clash) { return clash }
-  }
-
-  none
-}
-
-// A clash ends if either duty is recast, or if the performer is given another in between that takes
-// them where they need to be.
-fn Search.remedies(edit self, board: Board, clash: Clash) -> List<Move> {
-  var moves = @moves_of(board, clash.first.duty)
-  moves.append(@moves_of(board, clash.second.duty))
-  for duty in clash.first.duty + 1..clash.second.duty {
-    @attempt.spend(1)
-    if not board.lies_within(clash, duty) { continue }
-    moves.append(@moves_of(board, duty).filter(move => board.leads_on(clash, move)))
-  }
-
-  moves
-}
-
-// The moves of one duty that the goal allows.
-fn Search.moves_of(edit self, board: Board, duty: Int) -> List<Move> {
-  @attempt.spend(1 + board.choices[duty].size)
-  if @attempt.undos.any(undo => undo.duty == duty) { return [] }
-
-  var moves = List<Move>()
-  for at, choice in board.choices[duty] {
-    if board.chosen[duty] != at and (@goal is :cover(_) or choice.is_usual()) {
-      moves.push(Move { duty, choice: at })
-    }
-  }
-
-  if @drop_of(board, duty) is some(drop) { moves.push(drop) }
-  moves
-}
-
-fn Search.drop_of(self, board: Board, duty: Int) -> Move? {
-  :cover(rank) = @goal else return none
-  if @ways_on.has(duty) { return none }
-  if Int(board.ranks[duty]) < Int(rank) { Move { duty, choice: none } } else { none }
-}
-
-// ## Moments
-
-// A moment is stranded if one of its cast isn't on for it.
-data Stranding { moment: Int, performer: Name }
-
-fn Search.find_stranding(edit self, board: Board) -> Stranding? {
-  for at in reverse 0..@attempt.undos.size {
-    moments = board.moments_at_risk(@attempt.undos[at])
-    @attempt.spend(moments.size)
-    for moment in moments {
-      if board.offstage(board.current(moment)) is some(performer) {
-        return Stranding { moment, performer }
-      }
-    }
-  }
-
-  none
-}
-
-// A stranded moment is dropped, or handed over, or its performer is brought on. One entrance may
-// strand many, so handing them over doesn't count toward a chain's length.
-fn Search.mend_moments(edit self, edit board: Board, max_recasts: Int) -> Bool {
-  Stranding { moment, performer } = @find_stranding(board) else return true
-  @attempt.suspect([moment])
-  if max_recasts == 0 {
-    @attempt.cut_short()
-    return false
-  }
-
-  // No duty depends on a moment, so nothing else could do better than dropping it.
-  if @drop_of(board, moment) is some(drop) { return @try_each(edit board, [drop], max_recasts) }
-
-  handovers =
-    @moves_of(board, moment).sorted_by(move => (board.offstage(move) is not none, board.cost(move)))
-  for handover in handovers {
-    @attempt.acquit(moment)
-    if @try_each(edit board, [handover], max_recasts + 1) { return true }
-    if not @attempt.is_suspect(moment) { return false }
-  }
-
-  @bring_on(edit board, performer, moment, max_recasts)
-}
-
-// Tries the performer's own entrances first, and then open ones, which disturb nobody.
-fn Search.bring_on(
-  edit self,
-  edit board: Board,
-  performer: Name,
-  moment: Int,
-  max_recasts: Int,
-) -> Bool {
-  if @recasts(board) >= max_recasts {
-    @attempt.cut_short()
-    return false
-  }
-
-  @attempt.spend(board.entrances_around[moment].size)
-  entrances = board.entrances_around[moment].sorted_by(
-    at => (not board.show.duties[at].usual_cast.has(performer), board.chosen[at] is not none)
-  )
-  for entrance in entrances {
-    if @attempt.must_stop() { return false }
-    moves = @moves_of(board, entrance).filter(move => move.cast(board.choices).has(performer))
-    @ways_on.push(entrance)
-    if @try_each(edit board, moves, max_recasts) { return true }
-    _ = @ways_on.pop()
-  }
-
-  false
 }

@@ -47,6 +47,18 @@ test "only what's in the way is handed over, and only to someone who's free" {
   expect recast_from("{swapped}{busy}\nKNOWS sam DUTY lamp", earlier) == earlier
 }
 
+test "a ring of swapped duties goes back by a reshuffle, though nobody is free for a handover" {
+  script = """
+    LINE one ball 1:00-2:00 essential bea coat left left
+    LINE two ball 1:00-2:00 essential cal coat left left
+    LINE three ball 1:00-2:00 essential sam coat left left
+    KNOWS cal DUTY one
+    KNOWS sam DUTY two
+    KNOWS bea DUTY three
+    """
+  expect recast_from(script, "one=cal two=sam three=bea") == ""
+}
+
 test "a search that gives up says so, and changes nothing" {
   split = split_from("{swapped}KNOWS cal DUTY tray", "solo=sam tray=bea call=bea", effort: 5)
   expect split.gave_up_on.keys() == ["solo"] and split.plan.casts.size == 3

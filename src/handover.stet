@@ -7,21 +7,20 @@ import ./board { Board, Clash, Move, Undo }
 // A move edits the calls of its duty's old cast and its new one, and so does undoing it.
 const effort_per_move = 4
 
-type Search {
+type Handover {
   attempt: Attempt,  // Its first move is the one that gives the duty back.
   detours_left: Int = 0,
   staying: List<Int> = [],  // duties whose release has been tried, and needn't be in another order
 }
 
-// Returns the effort that's left too. The board is left as it was unless a way is found.
-pub fn run(edit board: Board, duty: Int, effort: Int) -> (Outcome, Int) {
-  var search = Search { attempt: Attempt(effort) }
+pub fn give_back(edit board: Board, duty: Int, effort: Int) -> (Outcome, Int) {
+  var search = Handover { attempt: Attempt(effort) }
   outcome = search.run(edit board, duty)
   if outcome is not :found { search.attempt.rewind(edit board, 0) }
   (outcome, search.attempt.effort_left)
 }
 
-fn Search.run(edit self, edit board: Board, duty: Int) -> Outcome {
+fn Handover.run(edit self, edit board: Board, duty: Int) -> Outcome {
   usual = board.usual(duty) else return :impossible
   if usual == board.current(duty) { return :found }
   if board.offstage(usual) is not none { return :impossible }
@@ -39,14 +38,14 @@ fn Search.run(edit self, edit board: Board, duty: Int) -> Outcome {
   @attempt.failure()
 }
 
-fn Search.make(edit self, edit board: Board, move: Move) {
+fn Handover.make(edit self, edit board: Board, move: Move) {
   @attempt.spend(effort_per_move)
   @attempt.make(edit board, move)
 }
 
 // Returns true if everything can be handed over after these moves. There's no clash near the first
 // `checked` of the moves so far.
-fn Search.try_moves(edit self, edit board: Board, moves: [Move], checked: Int) -> Bool {
+fn Handover.try_moves(edit self, edit board: Board, moves: [Move], checked: Int) -> Bool {
   if @attempt.must_stop() { return false }
   count = @attempt.undos.size
   for move in moves { @make(edit board, move) }
@@ -57,7 +56,7 @@ fn Search.try_moves(edit self, edit board: Board, moves: [Move], checked: Int) -
   false
 }
 
-fn Search.mend(edit self, edit board: Board, checked: Int) -> Bool {
+fn Handover.mend(edit self, edit board: Board, checked: Int) -> Bool {
   for at in checked..@attempt.undos.size {
     @attempt.spend(1)
     clash = board.clash_after(@attempt.undos[at]) else continue
@@ -69,7 +68,7 @@ fn Search.mend(edit self, edit board: Board, checked: Int) -> Bool {
   @hand_over(edit board, release)
 }
 
-fn Search.hand_over(edit self, edit board: Board, release: Undo) -> Bool {
+fn Handover.hand_over(edit self, edit board: Board, release: Undo) -> Bool {
   for offer in @offers(board, release.former()) {
     @attempt.acquit(release.duty)
     if @try_moves(edit board, [offer], @attempt.undos.size) { return true }
@@ -83,7 +82,7 @@ fn Search.hand_over(edit self, edit board: Board, release: Undo) -> Bool {
 
 // The casts that could take over from a former one, with those that change the fewest people first.
 // Nobody loses a duty of their own.
-fn Search.offers(edit self, board: Board, former: Move) -> List<Move> {
+fn Handover.offers(edit self, board: Board, former: Move) -> List<Move> {
   duty = former.duty
   had = former.cast(board.choices)
   owners = had.filter(name => board.show.duties[duty].usual_cast.has(name))
@@ -105,7 +104,7 @@ fn Search.offers(edit self, board: Board, former: Move) -> List<Move> {
 
 // Once the entrances are settled, the moments that were done from them are shared out again. Those
 // that can stay where they were go first, and then those that the fewest people know.
-fn Search.release_moments(edit self, edit board: Board) -> Bool {
+fn Handover.release_moments(edit self, edit board: Board) -> Bool {
   if board.is_moment(@attempt.undos[@attempt.undos.size - 1].duty) { return true }
   releases = Set.of(@attempt.undos.flat_map(undo => board.moments_at_risk(undo)))
     .keys()
@@ -117,7 +116,7 @@ fn Search.release_moments(edit self, edit board: Board) -> Bool {
 // Most clashes just mean that someone isn't free. But a released duty may be a way across the stage
 // for them, and if they've lost their way across, what's on either side of it is in the way too.
 // These detours are only tried if nothing simpler works.
-fn Search.mend_clash(edit self, edit board: Board, clash: Clash, checked: Int) -> Bool {
+fn Handover.mend_clash(edit self, edit board: Board, clash: Clash, checked: Int) -> Bool {
   ends = [clash.first.duty, clash.second.duty]
   between = @attempt.undos.filter(undo => board.lies_within(clash, undo.duty))
   @attempt.suspect(ends)
