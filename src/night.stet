@@ -70,34 +70,28 @@ pub fn Night.note_change(edit self) {
   if edit @edition is some(edition) { edition.is_on_hold = true }
 }
 
-pub fn Night.forget_duty(edit self, duty: Name) { @rulings.swap_remove(duty) }
+pub fn Night.forget_duty(edit self, duty: Name) { @withdraw([duty]) }
 
 pub fn Night.forget_performer(edit self, performer: Name) {
   @absent.swap_remove(performer)
   @sheets.remove(performer)
-  @take_back_from(performer)
+  @withdraw(@given_to(performer))
 }
 
-fn Night.take_back_from(edit self, performer: Name) {
-  @rulings.retain((_, ruling) => not (ruling is :give(cast) and cast.has(performer)))
-}
-
-pub fn Night.withdraw_rulings_on_track(edit self, show: Show, performer: Name) {
+pub fn Night.forget_track(edit self, show: Show, performer: Name) {
   claim every name: Name {
     is_theirs = any duty in show.duties { duty.name == name and duty.usual_cast.has(performer) }
     @rulings.get(name) == if is_theirs { none } else { (old @rulings).get(name) }
   }
 
-  for duty in show.duties {
-    if duty.usual_cast.has(performer) { @rulings.swap_remove(duty.name) }
-  }
+  @withdraw(show.duty_names_where(duty => duty.usual_cast.has(performer)))
 }
 
 // ## Absences
 
 pub fn Night.mark_out(edit self, performer: Name) {
   if not @absent.add(performer) { return }
-  @take_back_from(performer)
+  @withdraw(@given_to(performer))
   @note_change()
 }
 
@@ -119,28 +113,25 @@ pub fn Night.mark_in(edit self, show: Show, performers: [Name]) {
   back = performers.filter(name => @absent.has(name))
   if back.is_empty() { return }
   @absent.retain(name => not performers.has(name))
-  @withdraw_after_return(show, back)
+  lapsed = @lapsed_after_return(show, back)
+  prove if show.has_distinct_duties() {
+    every duty in show.duties { lapsed.has(duty.name) == @lapses(duty, back) }
+  }
+
+  prove every name: Name {
+    back.has(name) == (was.absent.has(name) and not @absent.has(name))
+  }
+
+  @withdraw(lapsed)
   @note_change()
 }
 
-fn Night.withdraw_after_return(edit self, show: Show, back: [Name]) {
+fn Night.lapsed_after_return(self, show: Show, back: [Name]) -> List<Name> {
   claim every name: Name {
-    lapses = any duty in show.duties { duty.name == name and (old self).lapses(duty, back) }
-    @rulings.get(name) == if lapses { none } else { (old @rulings).get(name) }
+    result.has(name) == any duty in show.duties { duty.name == name and @lapses(duty, back) }
   }
 
-  var lapsed = Set<Name>()
-  for at, duty in show.duties {
-    invariant every name: Name {
-      lapsed.has(name) == any i in 0..at {
-        show.duties[i].name == name and @lapses(show.duties[i], back)
-      }
-    }
-
-    if @lapses(duty, back) { lapsed.add(duty.name) }
-  }
-
-  @rulings.retain((name, _) => not lapsed.has(name))
+  show.duty_names_where(duty => @lapses(duty, back))
 }
 
 fn Night.lapses(self, duty: Duty, back: [Name]) -> Bool {
@@ -219,17 +210,42 @@ pub fn Night.fate(self, duty: Duty) -> Fate {
   }
 
   if duty.need is :essential { return :uncovered }
-  if @rulings.get(duty.name) is some(:cut | :forced_cut) { :cut } else { :cut_proposed }
+  if @has_approved_cut(duty.name) { :cut } else { :cut_proposed }
 }
 
 // ## Rulings
-// Each one makes a new proposal.
 
 pub spec fn Night.is_cut(self, duty: Name) -> Bool {
   @rulings.get(duty) is some(:cut | :forced_cut)
 }
 
 pub spec fn Night.is_forced(self, duty: Name) -> Bool { @rulings.get(duty) is some(:forced_cut) }
+
+fn Night.has_approved_cut(self, duty: Name) -> Bool {
+  claim result == @is_cut(duty)
+
+  @rulings.get(duty) is some(:cut | :forced_cut)
+}
+
+fn Night.given_to(self, performer: Name) -> List<Name> {
+  claim every duty: Name {
+    result.has(duty) == (@rulings.get(duty) is some(:give(cast)) and cast.has(performer))
+  }
+
+  @rulings.filter_map((duty, ruling) => if ruling.cast().has(performer) { duty } else { none })
+}
+
+// Within a night, this is the only way that a duty comes to have no ruling.
+fn Night.withdraw(edit self, duties: [Name]) {
+  claim every duty: Name {
+    @rulings.get(duty) == if duties.has(duty) { none } else { (old @rulings).get(duty) }
+  }
+
+  for duty in duties { @rulings.swap_remove(duty) }
+}
+
+// ## GIVE, CUT and UNDO
+// Each one makes a new proposal.
 
 pub fn Night.give(edit self, show: Show, duty: Duty, cast: Cast) {
   if cast.size != duty.usual_cast.size {
@@ -273,7 +289,7 @@ fn Night.is_taken(self, show: Show, moment: Duty, cast: Cast) -> Bool {
 
 pub fn Night.cut(edit self, show: Show, duty: Duty) {
   if duty.need is :essential { fail Refusal(:essential, "{duty.name} can't be cut") }
-  if @rulings.get(duty.name) is not some(:cut | :forced_cut) {
+  if not @has_approved_cut(duty.name) {
     @rulings[duty.name] = if @fate(duty) is :cut_proposed { :forced_cut } else { :cut }
   }
 
@@ -283,10 +299,9 @@ pub fn Night.cut(edit self, show: Show, duty: Duty) {
 pub fn Night.end_trial(edit self) -> Trial? { @trial.take() }
 
 pub fn Night.undo(edit self, show: Show, duty: Name, trial: Trial?) {
-  if @rulings.swap_remove(duty) is none {
-    fail Refusal(:missing, "{duty} hasn't been given or cut")
-  }
+  if not @rulings.has(duty) { fail Refusal(:missing, "{duty} hasn't been given or cut") }
 
+  @withdraw([duty])
   @propose(show, if trial?.duty == duty { trial?.before } else { none })
 }
 
@@ -298,7 +313,7 @@ pub fn Night.publish(edit self, show: Show, number: Int) {
   // Sheets are only written from a plan that's safe, in which every duty is covered unless it's
   // optional and the captain has cut it.
   claim before sheets.write_all(staged, absent, plan) {
-    safety.is_safe(staged, absent, plan) and is_settled(staged, old @rulings, plan)
+    safety.is_safe(staged, absent, plan) and (old self).is_settled(staged, plan)
   }
 
   // The sheets that are saved are that plan's.
@@ -340,15 +355,14 @@ spec fn are_sheets_of(
   }
 }
 
-spec fn is_settled(show: Show, rulings: Map<Name, Ruling>, plan: Plan) -> Bool {
+spec fn Night.is_settled(self, show: Show, plan: Plan) -> Bool {
   every duty in show.duties {
-    plan.cast(duty).size > 0
-      or (duty.need is :optional and rulings.get(duty.name) is some(:cut | :forced_cut))
+    plan.cast(duty).size > 0 or (duty.need is :optional and @is_cut(duty.name))
   }
 }
 
 pub spec fn Night.is_ready(self, show: Show, number: Int) -> Bool {
-  @is_proposal_current and number == @proposal_number and is_settled(show, @rulings, @split.plan)
+  @is_proposal_current and number == @proposal_number and @is_settled(show, @split.plan)
 }
 
 fn Night.check_publishable(self, show: Show, number: Int) {

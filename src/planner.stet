@@ -13,6 +13,11 @@ const effort_per_pass = 4_000_000
 // the proposal had already left the duty open, and otherwise it's the captain's own choice.
 pub type Ruling = give(Cast) | cut | forced_cut
 
+// Who has to do the duty. A cut casts nobody.
+pub fn Ruling.cast(self) -> [Name] {
+  if self is :give(cast) { cast } else { [] }
+}
+
 pub data Split {
   plan: Plan = Plan {},
   gave_up_on: Set<Name> = Set(),  // duties that a longer search might cover, or give back
@@ -50,13 +55,7 @@ pub fn propose(
   Split { plan: board.plan(), gave_up_on: Set.of(gave_up_on.map(duty => show.duties[duty].name)) }
 }
 
-fn obeys(ruling: Ruling?, cast: [Name]) -> Bool {
-  match ruling {
-    none => true
-    some(:give(given)) => cast == given
-    some(:cut | :forced_cut) => cast.is_empty()
-  }
-}
+fn obeys(ruling: Ruling?, cast: [Name]) -> Bool { cast == (ruling else return true).cast() }
 
 fn rank_of(duty: Duty, ruling: Ruling?) -> Rank {
   if ruling is some(:give(_)) { return :given }

@@ -99,6 +99,10 @@ pub spec fn Show.has_distinct_duties(self) -> Bool {
   }
 }
 
+pub fn Show.duty_names_where(self, test: fn(Duty) -> Bool) -> List<Name> {
+  @duties.filter_map(duty => if test(duty) { duty.name } else { none })
+}
+
 // Who does each part of a duty. It's empty if nobody does.
 pub type Cast = List<Name>
 

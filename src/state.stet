@@ -43,7 +43,7 @@ pub fn State.edit_book(edit self, change: book.Edit) {
     }
   }
 
-  if change is :replace(leaver, _) { @night.withdraw_rulings_on_track(@book.show(), leaver) }
+  if change is :replace(leaver, _) { @night.forget_track(@book.show(), leaver) }
   @book.apply(change)
   if change is :drop_duty(name) { @night.forget_duty(name) }
   if change is :drop_performer(name) | :replace(name, _) { @night.forget_performer(name) }
