@@ -50,9 +50,9 @@ pub type Board {
   moments: Map<Name, List<Call>>,
 }
 
-// Begins with as much of an earlier plan as still works, so there are no clashes, and everyone is
+// Begins with as much of the `start` plan as still works, so there are no clashes, and everyone is
 // on for their moments.
-pub fn Board.new(show: Show, choices: [List<Choice>], ranks: [Rank], earlier: Plan) -> Board {
+pub fn Board.new(show: Show, choices: [List<Choice>], ranks: [Rank], start: Plan) -> Board {
   var board = Board {
     show,
     choices,
@@ -64,7 +64,7 @@ pub fn Board.new(show: Show, choices: [List<Choice>], ranks: [Rank], earlier: Pl
   }
 
   for at, duty in show.duties {
-    choice = choices[at].find_where(option => option.cast == earlier.cast(duty))
+    choice = choices[at].find_where(option => option.cast == start.cast(duty))
     move = Move { duty: at, choice }
     undo = board.make(move)
     if board.clash_near(move) is not none or board.offstage(move) is not none { board.undo(undo) }

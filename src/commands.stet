@@ -144,8 +144,14 @@ pub fn run(edit state: State, command: Command) -> Reply {
   // PROPOSE is never refused.
   claim if command is :propose { succeeds and state.night.is_proposal_current }
 
-  // Only the very next command can take a GIVE back exactly.
-  trial = state.night.end_trial()
+  // Every command ends the trial before it, and only a GIVE can begin one.
+  trial = if command is :give(duty, _) { state.night.trial_of(duty) } else { none }
+  reply = carry_out(edit state, command)
+  state.night.trial = trial
+  reply
+}
+
+fn carry_out(edit state: State, command: Command) -> Reply {
   match command {
     :edit_book(change) => {
       state.edit_book(change)
@@ -176,7 +182,7 @@ pub fn run(edit state: State, command: Command) -> Reply {
     :give(name, cast) =>
       rule_on(edit state, name, (night, show, duty) => night.give(show, duty, cast))
     :cut(name) => rule_on(edit state, name, (night, show, duty) => night.cut(show, duty))
-    :undo(name) => rule_on(edit state, name, (night, show, _) => night.undo(show, name, trial))
+    :undo(name) => rule_on(edit state, name, (night, show, _) => night.undo(show, name))
     :publish(number) => {
       state.night.publish(state.book.show(), number)
       Reply { summary: views.publication(state.night) }

@@ -10,7 +10,8 @@ import ./show { Cast, Duty, Name, Plan, Show, cast_text }
 // have changed.
 pub data Edition { number: Int, is_on_hold: Bool = false }
 
-// A GIVE of a duty that had no ruling, and the proposal that it replaced.
+// A GIVE of a duty that had no ruling, and the proposal that it replaced. If the very next command
+// is its UNDO, that proposal comes back.
 pub data Trial { duty: Name, before: Split }
 
 pub type Night {
@@ -23,7 +24,7 @@ pub type Night {
   pub readonly split: Split = Split {},
   pub readonly proposal_number: Int = 0,
   pub readonly is_proposal_current: Bool = false,
-  pub readonly trial: Trial? = none,  // if that was the last command
+  pub trial: Trial? = none,  // if the last command was one, as `commands.run` records
 
   pub readonly edition: Edition? = none,
   pub readonly sheets: store.Table<Name, Sheet> = store.Table(),
@@ -161,14 +162,17 @@ pub spec fn Night.is_ordinary(self, show: Show) -> Bool {
   }
 }
 
-// `earlier` is a proposal to go back to, which was made from the same facts and rulings.
-pub fn Night.propose(edit self, show: Show, take earlier: Split? = none) {
+pub fn Night.propose(edit self, show: Show) {
   claim safety.is_safe(show, @absent, @split.plan)
   claim if show.is_in_running_order() and show.has_distinct_duties() and @is_ordinary(show) {
     show.is_usual(@split.plan)
   }
 
-  split = @usual_split(show) else earlier else planner.propose(show, @absent, @split.plan, @rulings)
+  @adopt(show, @usual_split(show) else planner.propose(show, @absent, @split.plan, @rulings))
+}
+
+// Makes this the latest proposal.
+fn Night.adopt(edit self, show: Show, take split: Split) {
   safety.insist(show, @absent, split.plan)
   @split = split
   @proposal_number += 1
@@ -265,7 +269,6 @@ pub fn Night.give(edit self, show: Show, duty: Duty, cast: Cast) {
   }
 
   promised = @rulings.keys().filter(name => @split.plan.casts.has(name)) + [duty.name]
-  if not @rulings.has(duty.name) { @trial = Trial { duty: duty.name, before: @split } }
   @rulings[duty.name] = :give(cast)
   @propose(show)
   if duty.is_moment() and not @split.plan.casts.has(duty.name) and not @is_taken(show, duty, cast) {
@@ -296,13 +299,20 @@ pub fn Night.cut(edit self, show: Show, duty: Duty) {
   @propose(show)
 }
 
-pub fn Night.end_trial(edit self) -> Trial? { @trial.take() }
-
-pub fn Night.undo(edit self, show: Show, duty: Name, trial: Trial?) {
+pub fn Night.undo(edit self, show: Show, duty: Name) {
   if not @rulings.has(duty) { fail Refusal(:missing, "{duty} hasn't been given or cut") }
 
   @withdraw([duty])
-  @propose(show, if trial?.duty == duty { trial?.before } else { none })
+  if @trial is some(trial) and trial.duty == duty {
+    @adopt(show, @usual_split(show) else trial.before)
+  } else {
+    @propose(show)
+  }
+}
+
+// The trial that a GIVE of this duty would be.
+pub fn Night.trial_of(self, duty: Name) -> Trial? {
+  if @rulings.has(duty) { none } else { Trial { duty, before: @split } }
 }
 
 // ## Publishing

@@ -23,10 +23,11 @@ pub data Split {
   gave_up_on: Set<Name> = Set(),  // duties that a longer search might cover, or give back
 }
 
+// Keeps as much of the `start` plan as it can.
 pub fn propose(
   show: Show,
   absent: Set<Name>,
-  earlier: Plan,
+  start: Plan,
   rulings: Map<Name, Ruling>,
   effort: Int = effort_per_pass,
 ) -> Split {
@@ -37,7 +38,7 @@ pub fn propose(
   })
 
   ranks = show.duties.map(duty => rank_of(duty, rulings.get(duty.name)))
-  var board = Board(show, choices, ranks, earlier), left_open = List<Int>()
+  var board = Board(show, choices, ranks, start), left_open = List<Int>()
 
   // Usual casts take their duties before any cover is looked for.
   give_back_by_reshuffles(edit board, effort)
