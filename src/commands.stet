@@ -12,12 +12,78 @@ import ./views
 pub fn run(edit state: State, command: Command) -> Reply {
   spec was = old state
 
+  // ## Safety
+
   // A current proposal, and sheets that aren't on hold, are safe for today's book and absences.
   claim if succeeds and was.is_valid() { state.is_valid() }
 
-  // Only PUBLISH lifts a hold, or alters a sheet that the cast are following.
-  claim if succeeds and state.night.is_live() and command is not :publish(_) {
-    was.night.is_live() and identical(state.night.sheets, was.night.sheets)
+  // ## The book
+
+  // Only an edit changes the book, and it clears or unclears a pair just as it says.
+  claim if succeeds and was.book.is_valid() {
+    match command {
+      :edit_book(change) => state.book.clears_only_as_told(was.book, change)
+      else => identical(state.book, was.book)
+    }
+  }
+
+  // REPLACE is accepted just for a member of the company and a new name, and hands the track over.
+  claim if command is :edit_book(:replace(leaver, newcomer)) and was.book.is_valid() {
+    succeeds == (was.book.has_performer(leaver) and not was.book.has_performer(newcomer))
+      and if succeeds {
+        state.book.hands_over(was.book, leaver, newcomer)
+          and state.book.replaces_harmlessly(was.book, leaver, newcomer)
+      }
+  }
+
+  // ## Absences
+
+  // A performer is out from their OUT until their IN, the next night or their leaving the company.
+  claim every name: Name {
+    if succeeds {
+      state.night.absent.has(name) == match command {
+        :mark_out(names) if names.has(name) => true
+        :mark_in(names) if names.has(name) => false
+        :begin_night(_) => false
+        :edit_book(:drop_performer(dropped)) if dropped == name => false
+        :edit_book(:replace(leaver, _)) if leaver == name => false
+        else => was.night.absent.has(name)
+      }
+    }
+  }
+
+  // IN withdraws the rulings on the tracks of those who were out. If there were any, it withdraws
+  // the forced cuts that then have their cast too. It changes no other ruling.
+  claim if succeeds and command is :mark_in(_) and was.book.is_valid() {
+    state.night.follows_returns(was.night, was.book.show())
+  }
+
+  // ## Proposals
+
+  // PROPOSE is never refused.
+  claim if command is :propose { succeeds and state.night.is_proposal_current }
+
+  // A number never stands for two plans, so PUBLISH names the one that was reviewed.
+  claim if succeeds {
+    state.night.proposal_number > was.night.proposal_number
+      or (state.night.proposal_number == was.night.proposal_number
+        and if state.night.is_proposal_current {
+          was.night.is_proposal_current and identical(state.night.split, was.night.split)
+        })
+  }
+
+  // With nobody out and no rulings, a usual show that's safe is proposed as it's written.
+  claim if succeeds and was.book.is_valid() and state.night.is_ordinary(was.book.show()) {
+    state.night.proposal_number == was.night.proposal_number
+      or was.book.show().is_usual(state.night.split.plan)
+  }
+
+  // ## Cuts
+
+  // CUT is accepted just for an optional duty, while the proposal is up to date.
+  claim if command is :cut(name) and was.book.is_valid() {
+    succeeds == (was.night.is_proposal_current and was.book.has_optional(name))
+      and if succeeds { state.night.is_cut(name) }
   }
 
   // Only a CUT of a duty marks it as cut, and the mark doesn't outlast the night or the duty.
@@ -29,12 +95,6 @@ pub fn run(edit state: State, command: Command) -> Reply {
           and command is not :begin_night(_)
           and not (command is :edit_book(:drop_duty(dropped)) and dropped == duty))
     }
-  }
-
-  // CUT is accepted just for an optional duty, while the proposal is up to date.
-  claim if command is :cut(name) and was.book.is_valid() {
-    succeeds == (was.night.is_proposal_current and was.book.has_optional(name))
-      and if succeeds { state.night.is_cut(name) }
   }
 
   // A cut is forced just if its duty was open when it was approved, and never changes its kind.
@@ -49,21 +109,7 @@ pub fn run(edit state: State, command: Command) -> Reply {
     }
   }
 
-  // IN withdraws the rulings on the tracks of those who were out. If there were any, it withdraws
-  // the forced cuts that then have their cast too. It changes no other ruling.
-  claim if succeeds and command is :mark_in(_) and was.book.is_valid() {
-    state.night.follows_returns(was.night, was.book.show())
-  }
-
-  // So a cut that the captain chose outlasts the return of anyone who isn't in that duty.
-  claim if succeeds and command is :mark_in(names) and was.book.is_valid() {
-    every duty in was.book.show().duties {
-      is_chosen = was.night.rulings.get(duty.name) is some(:cut)
-      if is_chosen and (every name in duty.usual_cast { not names.has(name) }) {
-        state.night.is_cut(duty.name)
-      }
-    }
-  }
+  // ## Trying a cast
 
   // A GIVE of a duty with no ruling keeps the proposal that it replaces, until the next command.
   claim if succeeds and was.book.is_valid() {
@@ -83,45 +129,7 @@ pub fn run(edit state: State, command: Command) -> Reply {
     }
   }
 
-  // A performer is out from their OUT until their IN, the next night or their leaving the company.
-  claim every name: Name {
-    if succeeds {
-      state.night.absent.has(name) == match command {
-        :mark_out(names) if names.has(name) => true
-        :mark_in(names) if names.has(name) => false
-        :begin_night(_) => false
-        :edit_book(:drop_performer(dropped)) if dropped == name => false
-        :edit_book(:replace(leaver, _)) if leaver == name => false
-        else => was.night.absent.has(name)
-      }
-    }
-  }
-
-  // Only an edit changes the book, and it clears or unclears a pair just as it says.
-  claim if succeeds and was.book.is_valid() {
-    match command {
-      :edit_book(change) => state.book.clears_only_as_told(was.book, change)
-      else => identical(state.book, was.book)
-    }
-  }
-
-  // REPLACE is accepted just for a member of the company and a new name, and hands the track over.
-  claim if command is :edit_book(:replace(leaver, newcomer)) and was.book.is_valid() {
-    succeeds == (was.book.has_performer(leaver) and not was.book.has_performer(newcomer))
-      and if succeeds {
-        state.book.hands_over(was.book, leaver, newcomer)
-          and state.book.replaces_harmlessly(was.book, leaver, newcomer)
-      }
-  }
-
-  // A number never stands for two plans, so PUBLISH names the one that was reviewed.
-  claim if succeeds {
-    state.night.proposal_number > was.night.proposal_number
-      or (state.night.proposal_number == was.night.proposal_number
-        and if state.night.is_proposal_current {
-          was.night.is_proposal_current and identical(state.night.split, was.night.split)
-        })
-  }
+  // ## Publishing
 
   // PUBLISH is accepted just when it names a proposal that's up to date and settled.
   claim if command is :publish(number) { succeeds == was.night.is_ready(was.book.show(), number) }
@@ -135,14 +143,12 @@ pub fn run(edit state: State, command: Command) -> Reply {
       and state.night.has_sheets_of(was.book.show(), was.night.split.plan)
   }
 
-  // With nobody out and no rulings, a usual show that's safe is proposed as it's written.
-  claim if succeeds and was.book.is_valid() and state.night.is_ordinary(was.book.show()) {
-    state.night.proposal_number == was.night.proposal_number
-      or was.book.show().is_usual(state.night.split.plan)
+  // Only PUBLISH lifts a hold, or alters a sheet that the cast are following.
+  claim if succeeds and state.night.is_live() and command is not :publish(_) {
+    was.night.is_live() and identical(state.night.sheets, was.night.sheets)
   }
 
-  // PROPOSE is never refused.
-  claim if command is :propose { succeeds and state.night.is_proposal_current }
+  // ## Running it
 
   // Every command ends the trial before it, and only a GIVE can begin one.
   trial = if command is :give(duty, _) { state.night.trial_of(duty) } else { none }

@@ -152,6 +152,22 @@ pub spec fn Night.follows_returns(self, before: Night, show: Show) -> Bool {
   }
 }
 
+// What that rule means for a cut that the captain chose: it outlasts the return of anyone who isn't
+// in its duty. `commands.run` claims that every IN of these names meets both conditions.
+pub proof fn a_chosen_cut_stays(before: Night, after: Night, show: Show, names: [Name]) {
+  require after.follows_returns(before, show)
+  require every name: Name {
+    after.absent.has(name) == (before.absent.has(name) and not names.has(name))
+  }
+
+  claim every duty in show.duties {
+    is_chosen = before.rulings.get(duty.name) is some(:cut)
+    if is_chosen and (every name in duty.usual_cast { not names.has(name) }) {
+      after.is_cut(duty.name)
+    }
+  }
+}
+
 // ## Proposals
 
 // Whether nothing calls for a change: nobody is out, there are no rulings, and the usual show is
