@@ -27,11 +27,11 @@ pub fn run(edit state: State, command: Command) -> Reply {
     }
   }
 
-  // REPLACE is accepted just for a member of the company and a new name, and hands the track over.
+  // REPLACE is accepted just for a member of the company and a new name, who gets the track.
   claim if command is :edit_book(:replace(leaver, newcomer)) and was.book.is_valid() {
     succeeds == (was.book.has_performer(leaver) and not was.book.has_performer(newcomer))
       and if succeeds {
-        state.book.hands_over(was.book, leaver, newcomer)
+        state.book.replaces_as_told(was.book, leaver, newcomer)
           and state.book.replaces_harmlessly(was.book, leaver, newcomer)
       }
   }
