@@ -1,19 +1,15 @@
-import ./helpers { company_with }
-import ./planner { Split }
+import random
+import ./every_plan { all_safe_plans, keeps_to, with_cast }
+import ./helpers { company, company_with, random_show, read_plan, write_plan }
+import ./planner { Ruling, Split }
 import ./safety
-import ./show { Name, Plan }
+import ./show { Duty, Name, Plan, Show }
 
-// Proposes with ann out, from a plan that's written as "duty=performer lift=base+flyer". Duties
-// that it doesn't name are as usual.
+// Proposes with ann out, from the usual plan with some duties recast.
 fn split_from(script: Str, earlier: Str, effort: Int = 100_000) -> Split {
   tonight = company_with(script).book.show()
   absent: Set<Name> = Set.of(["ann"])
-  var plan = tonight.usual_plan()
-  for word in earlier.words() {
-    (duty, some(cast)) = word.cut('=') else panic("{word} has no cast")
-    plan.casts[Name(duty)] = cast.split('+').map(name => Name(name))
-  }
-
+  plan = read_plan(earlier, tonight.usual_plan())
   expect safety.passes(tonight, absent, plan)
   var split = planner.propose(tonight, absent, plan, Map(), effort)
   expect safety.passes(tonight, absent, split.plan) and split.plan.casts.size == plan.casts.size
@@ -25,7 +21,7 @@ fn split_from(script: Str, earlier: Str, effort: Int = 100_000) -> Split {
 fn recast_from(script: Str, earlier: Str) -> Text {
   Split { plan, gave_up_on } = split_from(script, earlier)
   expect gave_up_on.is_empty()
-  plan.casts.map((duty, cast) => "{duty}={cast.join("+")}").join(" ")
+  write_plan(plan)
 }
 
 const swapped = """
@@ -165,4 +161,69 @@ test "a pair who are still on for their lift aren't turned round" {
     """
   pair = each("cal+sam", "sam+cal")
   expect recast_from(script, "solo=sam jig=bea swan={pair}") == "jig=sam swan={pair}"
+}
+
+// ## Against every possible plan
+
+// Whether a rival casts each duty that a plan does, and in the same way.
+fn is_part_of(plan: Plan, rival: Plan) -> Bool {
+  plan.casts.all((duty, cast) => rival.casts.get(duty) == cast)
+}
+
+fn costs_nobody_their_own(tonight: Show, plan: Plan, rival: Plan) -> Bool {
+  tonight.duties.all(duty => {
+    if plan.cast(duty) == duty.usual_cast { return rival.cast(duty) == duty.usual_cast }
+    duty.usual_cast.all(name => rival.cast(duty).has(name) or not plan.cast(duty).has(name))
+  })
+}
+
+fn covered(plan: Plan) -> Set<Name> { Set.of(plan.casts.keys()) }
+
+// `rivals` are all the plans that are safe and keep to the rulings.
+fn can_go_back(tonight: Show, plan: Plan, duty: Duty, rivals: [Plan]) -> Bool {
+  wanted = with_cast(plan, duty, duty.usual_cast)
+  returns = rivals.filter(rival => rival.cast(duty) == duty.usual_cast)
+
+  // A duty is in the way if it's missing from one of these, and no other of them keeps more.
+  cleared = returns.filter(rival => is_part_of(rival, wanted))
+  kept = cleared.filter(one => cleared.all(other => other == one or not is_part_of(one, other)))
+  returns.any(rival => {
+    covered(rival) == covered(wanted)
+      and costs_nobody_their_own(tonight, plan, rival)
+      and kept.any(rest => is_part_of(rest, rival))
+  })
+}
+
+test "a duty goes back whenever what's in its way can be handed over, whatever came before" (
+  seed: u32,
+) {
+  var rng = random.new(seed), rulings = Map<Name, Ruling>()
+  has_moments = each(false, true)
+  tonight =
+    company_with(random_show(edit rng, if has_moments { 7 } else { 5 }, has_moments)).book.show()
+  absent = Set.of(company.filter(_ => rng.below(6) == 0))
+  var rivals = all_safe_plans(tonight, absent)
+  for duty, cast in rivals[rng.below(rivals.size)].casts {
+    if rng.below(8) == 0 { rulings[duty] = :give(cast) }
+  }
+
+  rivals.retain(rival => keeps_to(rival, rulings))
+  rng.shuffle(edit rivals)
+  rivals.sort_by(rival => -rival.casts.size)
+  for earlier in rivals.first_items(12) {
+    Split { plan, gave_up_on } = planner.propose(tonight, absent, earlier, rulings)
+    expect rivals.has(plan) and gave_up_on.is_empty()
+    for duty in tonight.duties.filter(duty => plan.cast(duty) != duty.usual_cast) {
+      expect not can_go_back(tonight, plan, duty, rivals)
+    }
+
+    // With nothing more to cover, covers move only to give a duty back, and that harms nobody.
+    if covered(plan) == covered(earlier) {
+      expect costs_nobody_their_own(tonight, earlier, plan)
+      expect plan == earlier
+        or tonight.duties.any(
+          duty => plan.cast(duty) == duty.usual_cast and earlier.cast(duty) != duty.usual_cast
+        )
+    }
+  }
 }

@@ -3,7 +3,7 @@ import random
 import ./commands
 import ./protocol
 import ./reply { Reply }
-import ./show { Name, clock }
+import ./show { Name, Plan, clock }
 import ./state { State }
 
 pub fn send(edit state: State, line: Str) -> Text {
@@ -48,6 +48,21 @@ pub fn company_with(script: Str) -> State {
     """)
   send_all(edit state, script)
   state
+}
+
+// Reads a plan that's written as "duty=performer lift=base+flyer". The duties that it doesn't name
+// are cast as in `plan`.
+pub fn read_plan(text: Str, take plan: Plan = Plan {}) -> Plan {
+  for word in text.words() {
+    (duty, some(cast)) = word.cut('=') else panic("{word} has no cast")
+    plan.casts[Name(duty)] = cast.split('+').map(name => Name(name))
+  }
+
+  plan
+}
+
+pub fn write_plan(plan: Plan) -> Text {
+  plan.casts.map((duty, cast) => "{duty}={cast.join("+")}").join(" ")
 }
 
 pub const company: List<Name> = ["ann", "bea", "cal", "sam"]

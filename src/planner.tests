@@ -1,13 +1,13 @@
 import random
-import ./helpers { company, company_with, pick, random_show, send, send_all }
+import ./every_plan { all_safe_plans, keeps_to }
+import ./helpers { company, company_with, pick, random_show, send, send_all, write_plan }
 import ./safety
 
-// Returns the proposal as "duty=performer lift=base+flyer".
 fn split(script: Str, absent: List<Name>) -> Text {
   tonight = company_with(script).book.show()
   plan = propose(tonight, Set.of(absent), Plan {}, Map()).plan
   expect safety.passes(tonight, Set.of(absent), plan)
-  plan.casts.map((duty, cast) => "{duty}={cast.join("+")}").join(" ")
+  write_plan(plan)
 }
 
 test "the spare is asked first, and the track is split where they can't make it" {
@@ -61,39 +61,6 @@ test "a cover may be given a dash across the stage when there's no time to go ro
   expect split(script, ["bea"]) == "hello=ann dash=ann goodbye=ann"
 }
 
-// Tries every performer in every part, with none of the planner's help.
-fn all_safe_plans(show: Show, absent: Set<Name>) -> List<Plan> {
-  var casts = List<List<Name>>(), plans: List<Plan> = [Plan {}]
-  for first in company {
-    casts.push([first])
-    for second in company { casts.push([first, second]) }
-  }
-
-  for duty in show.duties.filter(duty => not duty.is_moment()) {
-    without = copy plans
-    for cast in casts {
-      if safety.passes(show, absent, with_cast(Plan {}, duty, cast)) {
-        plans.append(without.map(plan => with_cast(plan, duty, cast)))
-      }
-    }
-  }
-
-  plans.retain(plan => safety.passes(show, absent, plan))
-
-  // A safe plan is still safe without one of its moments, so they can be added one by one.
-  for moment in show.duties.filter(duty => duty.is_moment()) {
-    extended = plans.flat_map(plan => casts.map(cast => with_cast(plan, moment, cast)))
-    plans.append(extended.filter(plan => safety.passes(show, absent, plan)))
-  }
-
-  plans
-}
-
-fn with_cast(take plan: Plan, duty: Duty, cast: List<Name>) -> Plan {
-  plan.casts[duty.name] = cast
-  plan
-}
-
 fn expect_no_better_plan(tonight: Show, plan: Plan, rivals: [Plan]) {
   covered = tonight.duties.filter(duty => plan.casts.has(duty.name))
   for open in tonight.duties.filter(duty => not plan.casts.has(duty.name)) {
@@ -116,25 +83,20 @@ test "a duty is left open only if covering it would cost one that matters as muc
   }
 }
 
-fn keeps_to(plan: Plan, rulings: Map<Name, Ruling>) -> Bool {
-  rulings.all((duty, ruling) => match ruling {
-    :give(cast) => plan.casts.get(duty) == cast
-    :cut | :forced_cut => not plan.casts.has(duty)
-  })
-}
-
 test "GIVE is accepted just when a safe plan allows it, and rulings cost no more than they must" (
   seed: u32,
 ) {
-  check_random_rulings(seed, has_moments: each(false, true))
+  _ = check_random_rulings(seed, has_moments: each(false, true))
 }
 
-test "so it is on the rare evening when a CUT breaks a GIVE" {
-  check_random_rulings(427341055, has_moments: false)
+// Random evenings seldom reach this case, so the seed is one that does.
+test "a CUT that breaks a GIVE says so, and once it's undone the rulings are all obeyed again" {
+  expect check_random_rulings(427341055, has_moments: false)
 }
 
-fn check_random_rulings(seed: u32, has_moments: Bool) {
-  var rng = random.new(seed)
+// Returns whether a CUT broke a GIVE on the way.
+fn check_random_rulings(seed: u32, has_moments: Bool) -> Bool {
+  var rng = random.new(seed), has_broken_a_give = false
   var state = company_with(random_show(edit rng, if has_moments { 7 } else { 5 }, has_moments))
   send_all(edit state, "OUT {pick(edit rng, "ann bea cal sam")}\nPROPOSE")
   tonight = state.book.show()
@@ -157,12 +119,15 @@ fn check_random_rulings(seed: u32, has_moments: Bool) {
       expect state.night.rulings[duty.name] is :cut | :forced_cut
       expect send(edit state, "REVIEW ball").contains("which no longer works")
       send_all(edit state, "UNDO {duty.name}")
+      has_broken_a_give = true
     }
 
     rivals = safe_plans.filter(plan => keeps_to(plan, state.night.rulings))
     expect keeps_to(state.night.split.plan, state.night.rulings)
     expect_no_better_plan(tonight, state.night.split.plan, rivals)
   }
+
+  has_broken_a_give
 }
 
 test "when everyone is back, so is the usual show, if it's safe" (seed: u32) {
@@ -274,69 +239,4 @@ test "an entrance goes back with all of its moments, though each has a small sha
   earlier = propose(tonight, Set.of(["bea"]), Plan {}, Map()).plan
   expect earlier.casts["m40"] == ["sam"]
   expect propose(tonight, Set(), earlier, Map(), effort: 20_000).plan == tonight.usual_plan()
-}
-
-// ## Giving duties back
-
-// Whether a rival casts each duty that a plan does, and in the same way.
-fn is_part_of(plan: Plan, rival: Plan) -> Bool {
-  plan.casts.all((duty, cast) => rival.casts.get(duty) == cast)
-}
-
-fn costs_nobody_their_own(tonight: Show, plan: Plan, rival: Plan) -> Bool {
-  tonight.duties.all(duty => {
-    if plan.cast(duty) == duty.usual_cast { return rival.cast(duty) == duty.usual_cast }
-    duty.usual_cast.all(name => rival.cast(duty).has(name) or not plan.cast(duty).has(name))
-  })
-}
-
-fn covered(plan: Plan) -> Set<Name> { Set.of(plan.casts.keys()) }
-
-// `rivals` are all the plans that are safe and keep to the rulings.
-fn can_go_back(tonight: Show, plan: Plan, duty: Duty, rivals: [Plan]) -> Bool {
-  wanted = with_cast(plan, duty, duty.usual_cast)
-  returns = rivals.filter(rival => rival.cast(duty) == duty.usual_cast)
-
-  // A duty is in the way if it's missing from one of these, and no other of them keeps more.
-  cleared = returns.filter(rival => is_part_of(rival, wanted))
-  kept = cleared.filter(one => cleared.all(other => other == one or not is_part_of(one, other)))
-  returns.any(rival => {
-    covered(rival) == covered(wanted)
-      and costs_nobody_their_own(tonight, plan, rival)
-      and kept.any(rest => is_part_of(rest, rival))
-  })
-}
-
-test "a duty goes back whenever what's in its way can be handed over, whatever came before" (
-  seed: u32,
-) {
-  var rng = random.new(seed), rulings = Map<Name, Ruling>()
-  has_moments = each(false, true)
-  tonight =
-    company_with(random_show(edit rng, if has_moments { 7 } else { 5 }, has_moments)).book.show()
-  absent = Set.of(company.filter(_ => rng.below(6) == 0))
-  var rivals = all_safe_plans(tonight, absent)
-  for duty, cast in rivals[rng.below(rivals.size)].casts {
-    if rng.below(8) == 0 { rulings[duty] = :give(cast) }
-  }
-
-  rivals.retain(rival => keeps_to(rival, rulings))
-  rng.shuffle(edit rivals)
-  rivals.sort_by(rival => -rival.casts.size)
-  for earlier in rivals.first_items(12) {
-    Split { plan, gave_up_on } = propose(tonight, absent, earlier, rulings)
-    expect rivals.has(plan) and gave_up_on.is_empty()
-    for duty in tonight.duties.filter(duty => plan.cast(duty) != duty.usual_cast) {
-      expect not can_go_back(tonight, plan, duty, rivals)
-    }
-
-    // With nothing more to cover, covers move only to give a duty back, and that harms nobody.
-    if covered(plan) == covered(earlier) {
-      expect costs_nobody_their_own(tonight, earlier, plan)
-      expect plan == earlier
-        or tonight.duties.any(
-          duty => plan.cast(duty) == duty.usual_cast and earlier.cast(duty) != duty.usual_cast
-        )
-    }
-  }
 }

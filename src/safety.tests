@@ -1,16 +1,7 @@
-import ./helpers { company_with }
-import ./show { Cast }
+import ./helpers { company_with, read_plan }
 
-// Whether the check accepts a plan that's written as "duty=performer lift=base+flyer".
 fn accepts(script: Str, casting: Str, absent: List<Name> = []) -> Bool {
-  var plan = Plan {}
-  for word in casting.words() {
-    (duty, some(names)) = word.cut('=') else panic("{word} has no cast")
-    cast: Cast = names.split('+').map(name => Name(name))
-    plan.casts[Name(duty)] = cast
-  }
-
-  passes(company_with(script).book.show(), Set.of(absent), plan)
+  passes(company_with(script).book.show(), Set.of(absent), read_plan(casting))
 }
 
 test "the time to change and cross is enough, and a second less isn't" {
@@ -65,8 +56,7 @@ test "a cast has to be in, know the duty and be cleared" {
 test "someone who isn't in the company can't be cast, even if a duty still lists them" {
   var tonight = company_with("LINE toast ball 0:00-0:10 essential ann coat left left").book.show()
   tonight.duties[0].known_by.add("sam")
-  var plan = Plan {}
-  plan.casts["toast"] = ["sam"]
+  plan = read_plan("toast=sam")
   expect passes(tonight, Set(), plan)
   tonight.performers.swap_remove("sam")
   expect not passes(tonight, Set(), plan)
