@@ -1,5 +1,6 @@
 import random
-import ./helpers { company, company_with, random_show, send, send_all }
+import ./generate { random_show }
+import ./helpers { company, company_with, send, send_all }
 
 test "a track lists a performer's duties in running order" {
   var state = company_with("""

@@ -1,6 +1,7 @@
 import random
 import ./every_plan { all_safe_plans, keeps_to, with_cast }
-import ./helpers { company, company_with, random_show, read_plan, write_plan }
+import ./generate { random_show }
+import ./helpers { company, company_with, read_plan, write_plan }
 import ./planner { Ruling, Split }
 import ./safety
 import ./show { Duty, Name, Plan, Show }

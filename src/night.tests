@@ -1,5 +1,6 @@
 import random
-import ./helpers { company_with, pick, random_show, send, send_all, trio }
+import ./generate { pick, random_show }
+import ./helpers { company_with, send, send_all, trio }
 import ./planner
 import ./state { State }
 

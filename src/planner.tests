@@ -1,6 +1,7 @@
 import random
 import ./every_plan { all_safe_plans, keeps_to }
-import ./helpers { company, company_with, pick, random_show, send, send_all, write_plan }
+import ./generate { pick, random_show }
+import ./helpers { company, company_with, send, send_all, write_plan }
 import ./safety
 
 fn split(script: Str, absent: List<Name>) -> Text {

@@ -1,5 +1,6 @@
 import random
-import ./helpers { company, company_with, pick, random_show, send, send_all }
+import ./generate { pick, random_show }
+import ./helpers { company, company_with, send, send_all }
 import ./safety
 import ./state { State }
 
