@@ -1,7 +1,8 @@
-// Makes random shows for the company in helpers.tests.
+// Makes random shows and commands for the company in helpers.tests.
 import random
 import ./helpers { company }
 import ./show { Name, clock }
+import ./state { State }
 
 pub fn pick(edit rng: random.Rng, words: Str) -> Text {
   options = words.words().list()
@@ -83,4 +84,99 @@ fn random_pairs(edit rng: random.Rng, at: Int, take names: List<Name>) -> Text {
   }
 
   script
+}
+
+// ## Commands
+
+// The size of show that the commands are for.
+pub const duty_count = 6
+
+// What a test wants most of. `rulings` is absences and rulings, and `edits` adds edits to the book.
+// `publishing` has those between steps toward a PUBLISH, so it often leaves a change without a new
+// proposal, or that unpublished.
+pub type Mix = rulings | edits | publishing
+
+// How likely each step is in each mix, compared with the others in its column.
+table Step          | rulings: Int | edits: Int | publishing: Int {
+  propose           | 150          | 0          | 0
+  toward_publishing | 0            | 0          | 100
+  publish           | 3            | 0          | 0
+  night             | 3            | 0          | 6
+  mark_out          | 8            | 6          | 6
+  mark_in           | 7            | 6          | 6
+  give              | 8            | 7          | 7
+  give_lift         | 2            | 3          | 3
+  cut               | 13           | 3          | 10
+  undo              | 3            | 3          | 10
+  replace           | 1            | 3          | 4
+  knows             | 2            | 3          | 3
+  forgets           | 0            | 4          | 4
+  clear             | 0            | 2          | 2
+  unclear           | 0            | 3          | 2
+  crossing          | 0            | 6          | 6
+  drop_duty         | 0            | 3          | 3
+  drop_performer    | 0            | 3          | 3
+  add_performer     | 0            | 0          | 1
+  retime            | 0            | 0          | 13
+  costume           | 0            | 0          | 13
+}
+
+fn Step.weight(self, state: State, mix: Mix) -> Int {
+  if self is :propose and state.night.is_proposal_current { return 0 }
+  match mix {
+    :rulings => @rulings
+    :edits => @edits
+    :publishing => @publishing
+  }
+}
+
+// Many of these are refused.
+pub fn random_command(edit rng: random.Rng, state: State, mix: Mix) -> Text {
+  steps = Step.all.flat_map(step => List.filled(step.weight(state, mix), step))
+  duty = "d{rng.below(duty_count)}"
+  one = random_name(edit rng, state)
+  other = random_name(edit rng, state)
+  match steps[rng.below(steps.size)] {
+    :propose => "PROPOSE"
+    :toward_publishing => step_toward_publishing(state)
+    :publish => "PUBLISH {state.night.proposal_number}"
+    :night => "NIGHT {pick(edit rng, "friday saturday")}"
+    :mark_out => "OUT {one}"
+    :mark_in => "IN {one} {other}"
+    :give => "GIVE {duty} {one}"
+    :give_lift => "GIVE {duty} {one} {other}"
+    :cut => "CUT {duty}"
+    :undo => "UNDO {duty}"
+    :replace => "REPLACE {one} {random_name(edit rng, state, is_member: false)}"
+    :knows => "KNOWS {one} TRACK {other}"
+    :forgets => "FORGETS {one} TRACK {other}"
+    :clear => "CLEAR {duty} {one} {other}"
+    :unclear => "UNCLEAR {duty} {one} {other}"
+    :crossing => "CROSSING left {pick(edit rng, "right balcony")} {pick(edit rng, "0:05 0:50")}"
+    :drop_duty => "DROP DUTY {duty}"
+    :drop_performer => "DROP PERFORMER {one}"
+    :add_performer => "PERFORMER {random_name(edit rng, state, is_member: false)}"
+    :retime => {
+      minute = rng.below(5)
+      "RETIME {duty} {minute}:00-{minute}:20"
+    }
+    :costume => "COSTUME gown 0:{pick(edit rng, "01 45")} 0:02"
+  }
+}
+
+// One of five names. It's nearly always one that's in the company, or one that isn't, as asked.
+pub fn random_name(edit rng: random.Rng, state: State, is_member: Bool = true) -> Name {
+  members = state.book.show().performers
+  var names: List<Name> = company + ["zoe"]
+  rng.shuffle(edit names)
+  if rng.below(8) > 0 { names.sort_by(name => members.has(name) != is_member) }
+  names[0]
+}
+
+fn step_toward_publishing(state: State) -> Text {
+  if not state.night.is_proposal_current { return "PROPOSE" }
+  duties = state.book.show().duties
+  open = duties.first_where(duty => state.night.fate(duty) is :cut_proposed)
+    else return "PUBLISH {state.night.proposal_number}"
+  "CUT {open.name}"
 }

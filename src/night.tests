@@ -1,5 +1,5 @@
 import random
-import ./generate { pick, random_show }
+import ./generate { duty_count, random_command, random_name, random_show }
 import ./helpers { company_with, send, send_all, trio }
 import ./planner
 import ./state { State }
@@ -458,27 +458,23 @@ test "a forced cut outlasts the replacing of someone who was out" {
   expect send(edit state, "PROPOSE").starts_with("  s: 1 as usual, 1 recast, 1 cut\n")
 }
 
-const everyone = "ann bea cal sam zoe"
-
-// Mostly absences and rulings, among duties called d0 to d5.
-fn random_line(edit rng: random.Rng, state: State) -> Text {
-  if not state.night.is_proposal_current and rng.below(4) > 0 { return "PROPOSE" }
-  duty = "d{rng.below(6)}"
-  one = pick(edit rng, everyone)
-  other = pick(edit rng, everyone)
-  match rng.below(24) {
-    0..=3 => "OUT {one}"
-    4..=7 => "IN {one} {other}"
-    8..=13 => "CUT {duty}"
-    14..=17 => "GIVE {duty} {one}"
-    18 => "GIVE {duty} {one} {other}"
-    19 => "UNDO {duty}"
-    20 => "REPLACE {one} {other}"
-    21 => "PUBLISH {state.night.proposal_number}"
-    22 => "KNOWS {one} TRACK {other}"
-    else => "NIGHT {pick(edit rng, "friday saturday")}"
-  }
+test "after any other command, even one that changes nothing, UNDO keeps the covers that it can" {
+  var state = company_with("""
+    LINE toast ball 0:00-1:00 essential ann coat left left
+    KNOWS sam TRACK ann
+    KNOWS cal TRACK ann
+    KNOWS bea TRACK ann
+    OUT ann
+    PROPOSE
+    GIVE toast sam
+    """)
+  line = each("STATUS", "PROPOSE", "PUBLISH 2", "GIVE toast sam", "OUT ann", "IN bea")
+  send_all(edit state, line)
+  expect send(edit state, "UNDO toast")
+    .contains(if line == "STATUS" { "ann -> bea\n" } else { "ann -> sam\n" })
 }
+
+// ## Random evenings
 
 // The duties that a review lists under a label.
 fn listed_as(label: Str, review: Str) -> Set<Text> {
@@ -491,9 +487,9 @@ type Reason = chosen | forced
 
 test "whatever the captain does, a cut lasts just as long as its reason" (seed: u32) {
   var rng = random.new(seed), cuts = Map<Text, Reason>()
-  var state = company_with(random_show(edit rng, 6, has_moments: each(false, true)))
+  var state = company_with(random_show(edit rng, duty_count, has_moments: each(false, true)))
   for _ in 0..40 {
-    line = random_line(edit rng, state)
+    line = random_command(edit rng, state, :rulings)
     to_cut = listed_as("TO CUT", send(edit state, "REVIEW ball"))
     usual = state.book.show().usual_plan().casts
     was_out = state.night.absent
@@ -524,16 +520,21 @@ test "whatever the captain does, a cut lasts just as long as its reason" (seed: 
 
 test "whatever came before, undoing a GIVE at once casts every duty as it was" (seed: u32) {
   var rng = random.new(seed)
-  var state = company_with(random_show(edit rng, 6, has_moments: each(false, true)))
+  var state = company_with(random_show(edit rng, duty_count, has_moments: each(false, true)))
   for _ in 0..20 {
-    _ = send(edit state, random_line(edit rng, state))
-    duty = state.book.duty(Name("d{rng.below(6)}"))
-    cast = duty.usual_cast.map(_ => pick(edit rng, everyone)).join(" ")
+    _ = send(edit state, random_command(edit rng, state, :rulings))
+    duty = state.book.duty(Name("d{rng.below(duty_count)}"))
+    cast = duty.usual_cast.map(_ => random_name(edit rng, state)).join(" ")
     before = state.night
     var trial = copy state
     if send(edit trial, "GIVE {duty.name} {cast}").starts_with("ERR") { continue }
 
-    line = if rng.below(2) == 0 { "WHO {duty.name}" } else { random_line(edit rng, trial) }
+    line = if rng.below(2) == 0 {
+      "WHO {duty.name}"
+    } else {
+      random_command(edit rng, trial, :rulings)
+    }
+
     is_next = send(edit trial, line).starts_with("ERR") or line.starts_with("WHO")
     latest = trial.night.split.plan
     if send(edit trial, "UNDO {duty.name}").starts_with("ERR") { continue }
@@ -546,20 +547,4 @@ test "whatever came before, undoing a GIVE at once casts every duty as it was" (
         == planner.propose(tonight, trial.night.absent, latest, trial.night.rulings)
     }
   }
-}
-
-test "after any other command, even one that changes nothing, UNDO keeps the covers that it can" {
-  var state = company_with("""
-    LINE toast ball 0:00-1:00 essential ann coat left left
-    KNOWS sam TRACK ann
-    KNOWS cal TRACK ann
-    KNOWS bea TRACK ann
-    OUT ann
-    PROPOSE
-    GIVE toast sam
-    """)
-  line = each("STATUS", "PROPOSE", "PUBLISH 2", "GIVE toast sam", "OUT ann", "IN bea")
-  send_all(edit state, line)
-  expect send(edit state, "UNDO toast")
-    .contains(if line == "STATUS" { "ann -> bea\n" } else { "ann -> sam\n" })
 }

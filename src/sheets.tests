@@ -1,27 +1,8 @@
 import random
-import ./generate { pick, random_show }
-import ./helpers { company, company_with, send, send_all }
+import ./generate { duty_count, random_command, random_show }
+import ./helpers { company_with, send, send_all }
 import ./safety
 import ./state { State }
-
-const duty_count = 6
-
-fn random_command(edit rng: random.Rng) -> Text {
-  duty = "d{rng.below(duty_count)}"
-  one = company[rng.below(company.size)]
-  other = company[rng.below(company.size)]
-  match rng.below(9) {
-    0 => "OUT {one}"
-    1 => "IN {one} {other}"
-    2 => "GIVE {duty} {one}"
-    3 => "{pick(edit rng, "GIVE CLEAR UNCLEAR")} {duty} {one} {other}"
-    4 => "{pick(edit rng, "CUT UNDO")} {duty}"
-    5 => "{pick(edit rng, "KNOWS FORGETS")} {one} TRACK {other}"
-    6 => "CROSSING left {pick(edit rng, "right balcony")} {pick(edit rng, "0:05 0:50")}"
-    7 => if rng.below(2) == 0 { "REPLACE {one} zoe" } else { "REPLACE zoe {one}" }
-    else => if rng.below(2) == 0 { "DROP DUTY {duty}" } else { "DROP PERFORMER {one}" }
-  }
-}
 
 // The show that would happen if everyone who's in did their usual track, as amended by the words on
 // their sheet.
@@ -57,8 +38,8 @@ test "whatever the captain does, a cast who follow their sheets give a safe, who
 ) {
   var rng = random.new(seed)
   var state = company_with(random_show(edit rng, duty_count, has_moments: each(false, true)))
-  for _ in 0..12 {
-    _ = send(edit state, random_command(edit rng))
+  for _ in 0..16 {
+    _ = send(edit state, random_command(edit rng, state, :edits))
     send_all(edit state, "PROPOSE")
     tonight = state.book.show()
     for duty in tonight.duties {
@@ -203,32 +184,6 @@ fn expected_between(
   ["BETWEEN after {first.name}, {steps.join(" and ")} (takes {minutes(needed)} of {minutes(gap)})"]
 }
 
-// Unlike the test above, this often leaves a change without a new proposal, or that unpublished.
-fn random_step(edit rng: random.Rng, state: State) -> Text {
-  duty = "d{rng.below(duty_count)}"
-  minute = rng.below(5)
-  match rng.below(16) {
-    0..=3 => random_command(edit rng)
-    4 => "RETIME {duty} {minute}:00-{minute}:20"
-    5 => "COSTUME gown 0:{pick(edit rng, "01 45")} 0:02"
-    6 => if rng.below(2) == 0 {
-      "NIGHT {pick(edit rng, "friday saturday")}"
-    } else {
-      "PERFORMER sam"
-    }
-    7 => "{pick(edit rng, "CUT UNDO")} {duty}"
-    else => step_toward_publishing(state)
-  }
-}
-
-fn step_toward_publishing(state: State) -> Text {
-  if not state.night.is_proposal_current { return "PROPOSE" }
-  duties = state.book.show().duties
-  open = duties.first_where(duty => state.night.fate(duty) is :cut_proposed)
-    else return "PUBLISH {state.night.proposal_number}"
-  "CUT {open.name}"
-}
-
 // A GIVE that has stopped working leaves its duty open, and never with another cast.
 fn expect_rulings_are_obeyed(state: State) {
   for duty, cast in state.night.split.plan.casts {
@@ -242,8 +197,8 @@ test "after every command, each sheet is on hold or is word for word the publish
 ) {
   var rng = random.new(seed), published: Plan? = none
   var state = company_with(random_show(edit rng, duty_count, has_moments: each(false, true)))
-  for _ in 0..24 {
-    line = random_step(edit rng, state)
+  for _ in 0..32 {
+    line = random_command(edit rng, state, :publishing)
     if send(edit state, line).starts_with("ERR") { continue }
     if line.starts_with("PUBLISH") { published = state.night.split.plan }
     if line.starts_with("NIGHT") { published = none }
