@@ -1,31 +1,10 @@
-#!/usr/bin/env python3
+#!/usr/bin/env -S python3 -B
 """Runs the largest shows that the book holds through the built server."""
-import os
 import random
-import socket
-import subprocess
-import time
 from concurrent.futures import ThreadPoolExecutor
 
-PERFORMERS, DUTIES, TOKEN = 100, 2000, "0123456789abcdef"
-NOTE = "x" * 500
-
-
-def performer(number):
-    return f"p{number % PERFORMERS:031}"
-
-
-def clock(seconds):
-    return f"{seconds // 60}:{seconds % 60:02}"
-
-
-def company():
-    """Everyone knows every track, so the search has the most to try."""
-    for one in range(PERFORMERS):
-        yield f"PERFORMER {performer(one)}"
-    for one in range(PERFORMERS):
-        for other in range(PERFORMERS):
-            yield f"KNOWS {performer(one)} TRACK {performer(other)}"
+from full_book import DUTIES, NOTE, PERFORMERS, clock, company, cut_and_publish, performer
+from harness import PORT, Server
 
 
 def book(rng, lifts):
@@ -76,14 +55,7 @@ def evening(send, lifts):
     # With one out, each scene has to lose one duty.
     send(f"IN {' '.join(half[1:])}")
     send("PROPOSE")
-    cuts = [line.split()[4][:-1] for scene in range(40) for line in send(f"REVIEW s{scene}")
-            if line.startswith("  TO CUT")]
-    assert len(cuts) == (40 if lifts else 20), cuts
-    for duty in cuts:
-        verdict = send(f"CUT {duty}")[-1]
-    send(f"PUBLISH {verdict.split()[2][:-1]}")
-    for one in range(PERFORMERS):
-        send(f"SHEET {performer(one)}")
+    cut_and_publish(send, scenes=40, expected_cuts=40 if lifts else 20)
 
     # Everyone knows the leaver's track, but nobody is cleared to lift with the newcomer.
     track = send(f"TRACK {half[0]}")
@@ -94,45 +66,12 @@ def evening(send, lifts):
     send("NIGHT next")
 
 
-def converse(stream, script):
-    slowest = {}
-
-    def send(line):
-        began = time.monotonic()
-        stream.write(line + "\n")
-        stream.flush()
-        lines = [stream.readline()]
-        while lines[-1].startswith(" "):
-            lines.append(stream.readline())
-        assert lines[-1].startswith("OK"), (line, lines[-1])
-        verb = line.split()[0]
-        slowest[verb] = max(slowest.get(verb, 0), round(time.monotonic() - began, 3))
-        return lines
-
-    send(f"LOGIN {TOKEN}")
-    script(send)
-    print("slowest, in seconds:", slowest)
-    assert max(slowest.values()) < 15
+def run(lifts):
+    port = PORT + lifts
+    with Server(port, DATA=f"data-{port}") as server, server.console() as send:
+        evening(send, lifts)
 
 
-def run(port, script):
-    """Gives the script a function that sends a line to a new server, and returns the reply."""
-    environment = dict(os.environ, CAPTAIN_TOKENS=f"kim:{TOKEN}", DATA=f"data-{port}")
-    command = [os.environ["PROGRAM"], "--listen", f"127.0.0.1:{port}"]
-    with subprocess.Popen(command, env=environment, stdout=subprocess.PIPE) as server:
-        try:
-            server.stdout.readline()
-            with socket.create_connection(("127.0.0.1", port), timeout=60) as connection:
-                converse(connection.makefile("rw"), script)
-        finally:
-            server.terminate()
-    assert server.returncode == 0
-
-
-if __name__ == "__main__":
-    def run_evening(lifts):
-        run(int(os.environ["PORT"]) + lifts, lambda send: evening(send, lifts))
-
-    # Most of the time goes in waiting for the disk, so the two shows run side by side.
-    with ThreadPoolExecutor() as pool:
-        list(pool.map(run_evening, [False, True]))
+# Most of the time goes in waiting for the disk, so the two shows run side by side.
+with ThreadPoolExecutor() as pool:
+    list(pool.map(run, [False, True]))

@@ -1,10 +1,7 @@
-#!/usr/bin/env python3
+#!/usr/bin/env -S python3 -B
 """Runs a full book that's mostly moments through the built server."""
-import os
-import sys
-
-sys.dont_write_bytecode = True
-from largest import NOTE, PERFORMERS, clock, company, performer, run
+from full_book import NOTE, PERFORMERS, clock, company, cut_and_publish, performer
+from harness import Server
 
 SCENES = 5
 
@@ -53,18 +50,12 @@ def evening(send):
     # With one out, each scene loses their entrance, their line, their prop and two lifts.
     send(f"OUT {half[0]}")
     send("PROPOSE")
-    cuts = [line.split()[4][:-1] for scene in range(SCENES) for line in send(f"REVIEW s{scene}")
-            if line.startswith("  TO CUT")]
-    assert len(cuts) == 5 * SCENES, cuts
-    for duty in cuts:
-        verdict = send(f"CUT {duty}")[-1]
-    send(f"PUBLISH {verdict.split()[2][:-1]}")
-    for one in range(PERFORMERS):
-        send(f"SHEET {performer(one)}")
+    cut_and_publish(send, SCENES, expected_cuts=5 * SCENES)
 
     # A newcomer has all of those back but the lifts, which they aren't cleared for.
     send(f"REPLACE {half[0]} newcomer")
     assert send("PROPOSE")[:-1] == [f"  s{scene}: 398 as usual, 2 TO CUT\n" for scene in range(SCENES)]
 
 
-run(int(os.environ["PORT"]), evening)
+with Server() as server, server.console() as send:
+    evening(send)

@@ -1,10 +1,7 @@
-#!/usr/bin/env python3
+#!/usr/bin/env -S python3 -B
 """Gives back an entrance that has as many moments as the book holds."""
-import os
-import sys
-
-sys.dont_write_bytecode = True
-from largest import DUTIES, clock, run
+from full_book import DUTIES, clock
+from harness import Server
 
 
 def evening(send):
@@ -22,4 +19,5 @@ def evening(send):
         assert overview[0] == f"  s: 2000 {tally}\n", (line, overview)
 
 
-run(int(os.environ["PORT"]), evening)
+with Server() as server, server.console() as send:
+    evening(send)

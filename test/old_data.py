@@ -1,37 +1,23 @@
-#!/bin/bash
-# Opens data folders that older programs wrote.
-set -e
-export CAPTAIN_TOKENS=kim:0123456789abcdef-kim
-trap 'kill "$server" 2>/dev/null || true' EXIT
+#!/usr/bin/env -S python3 -B
+"""Opens data folders that older programs wrote."""
+import shutil
+import subprocess
+from pathlib import Path
 
-# Sends standard input to a server on the named folder, and saves the replies.
-converse() {
-  rm -rf data
-  tar xzf "$(dirname "$0")/$1.tar.gz" --no-same-owner
-  exec 4< <(exec "$PROGRAM" --listen "127.0.0.1:$PORT")
-  server=$!
-  read -r -t 60 _ <&4
+from harness import CAPTAIN, Server
 
-  exec 3<>"/dev/tcp/127.0.0.1/$PORT"
-  cat >&3
-  cat <&3 > replies
-  kill "$server"
-  wait "$server"
-}
 
-# This has the README's evening.
-converse before-moments <<END
-LOGIN 0123456789abcdef-kim
-STATUS
-SHEET finn
-TRACK ana
-WHO gangplank
-WHO swan
-PUBLISH 4
-QUIT
-END
+def check(archive, lines, expected):
+    shutil.rmtree("data", ignore_errors=True)
+    path = Path(__file__).with_name(f"{archive}.tar.gz")
+    subprocess.run(["tar", "xzf", path, "--no-same-owner"], check=True)
+    with Server() as server:
+        replies = server.session(CAPTAIN, lines)
+    assert replies == expected.splitlines(), "\n".join(replies)
 
-diff replies - <<END
+
+# This has the demo show, published with three out.
+check("before-moments", ["STATUS", "SHEET finn", "TRACK ana", "WHO gangplank", "WHO swan", "PUBLISH 4"], """\
 OK captain kim
   out: ana, bex, dev
   proposal: 4
@@ -52,19 +38,12 @@ OK proposal 4: ready
   eli lifting cleo
 OK proposal 4: ready
 OK published: 4, with sheets for cleo, eli, finn, sam
-END
+""")
 
 # Ana and Cleo are out, and Bex's entrance was TO CUT and has been cut. That counts as chosen.
-converse before-forced-cuts <<END
-LOGIN 0123456789abcdef-kim
-IN ana cleo
-PROPOSE
-QUIT
-END
-
-diff replies - <<END
+check("before-forced-cuts", ["IN ana cleo", "PROPOSE"], """\
 OK captain kim
 OK out: nobody
   s: 2 as usual, 1 cut
 OK proposal 3: ready
-END
+""")
