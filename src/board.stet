@@ -146,8 +146,9 @@ pub fn Board.clash_after(self, undo: Undo) -> Clash? {
   @clash_near(@current(undo.duty)) else @clash_near(undo.former())
 }
 
-// Finds a clash that one of a move's cast has, where its duty comes in the running order.
-pub fn Board.clash_near(self, move: Move) -> Clash? {
+// Finds a clash that one of a move's cast has, where its duty comes in the running order. It's
+// inline because a long search spends much of its time here.
+pub inline fn Board.clash_near(self, move: Move) -> Clash? {
   for performer in move.cast(@choices) {
     calls = if @is_moment(move.duty) { @moments[performer] } else { @calls[performer] }
     at = calls.partition_point(call => call.duty < move.duty)
