@@ -1,114 +1,218 @@
 # Tonight's Split Stage Tracks
 
-A TCP console for a musical's dance captain. Mark who's out, and it divides their entrances, lines, prop moves and lifts among those who know them and can get there in time. Review that scene by scene, approve the cuts and publish, and everyone affected gets a sheet of their own changes.
+This is a console for the dance captain of a musical, who has to rebuild the show when dancers are out. You tell it who is missing, and it shares their work among those who know it and can get there in time. You review that scene by scene, approve any cuts and publish. Everyone whose show changes is then sent a sheet of their own changes.
 
-## Try it
+It runs as a TCP server, and you talk to it a line at a time, with a client such as `curl` or `nc`.
 
-    stet build
-    export CAPTAIN_TOKENS=kim:replace-this-token-1 CAST_TOKENS=finn:replace-this-token-2
-    tmp/main --listen 127.0.0.1:7400
+## The words that it uses
 
-Each setting is a comma-separated list of `name:token`, and `CAST_TOKENS` is optional. Use random tokens of 16 bytes or more, and when someone leaves, remove theirs and restart. Everything is saved in the folder that `DATA` names, or in `data`. Connections aren't encrypted, so use a network that you trust, or a tunnel.
+- A **duty** is one thing to be done on stage: an entrance, a line, a prop move or a lift. It has a time, a costume and a place to go on and come off, and it's either *essential* or *optional*. Its *cast* is the person who does it, or the pair if it's a lift.
+- A **moment** is a line, a prop move or a lift inside a number. It's a duty with no costume or places, since whoever does it is already on stage.
+- A **track** is all of the duties that one performer usually does. A *spare*, or swing, has no track. Someone who does another's duty is its *cover*.
+- The **book** holds what stays the same from night to night: the duties, who knows them, which pairs are cleared for each lift, and how long it takes to change and to cross backstage.
+- A **proposal** is the console's numbered plan of who does each duty tonight.
+- A **ruling** is your own decision about a duty, which every proposal has to obey. `GIVE` insists on a cast, and `CUT` approves leaving an optional duty out.
+- A **sheet** tells one performer how their show differs from usual.
 
-**Anyone who holds a token, even a performer's, can fill the server** with connections and keep a captain out. If that happens, remove their token and restart.
+## Running an evening
 
-Any line client will do, such as `nc` or `curl`. This loads the demo show, with three dancers out and one swing:
+You can type this whole example into one terminal, from the top of this project. It uses a demo show with six dancers and one swing, Sam.
 
-    console() { curl -sN telnet://127.0.0.1:7400; }
-    { echo LOGIN replace-this-token-1; cat demo/harbor-lights.txt; echo QUIT; } | console
+### Start the server
 
-    console <<END
-    LOGIN replace-this-token-1
-    NIGHT friday
-    OUT ana bex dev
-    PROPOSE
-    REVIEW ball
-    CUT fishwife-2
-    CUT hornpipe-2
-    CUT table-toss
-    PUBLISH 4
-    QUIT
-    END
+This starts it in the background, on an empty folder. Kim is the captain, and Finn is one of the dancers. The server logs a few notes about its new folder and backups, and then says that it's listening.
 
-    printf 'LOGIN replace-this-token-2\nQUIT\n' | console
+```sh
+stet build
+captain=replace-this-token-1 finn=replace-this-token-2
+CAPTAIN_TOKENS=kim:$captain CAST_TOKENS=finn:$finn DATA=$(mktemp -d) tmp/main --listen 127.0.0.1:7400 &
+server=$!
+sleep 2
+console() { { echo "LOGIN $1"; cat; echo QUIT; } | curl -sN telnet://127.0.0.1:7400; }
+```
 
-The captain's review of the ball is:
+The `console` function signs in with a token, sends its input and prints the replies. Use it to load the demo's book, in which every line is answered with `OK`.
 
-      as usual  10:00-12:00 entrance waltz-1: cleo
-      as usual  10:00-12:00 entrance waltz-2: eli
-      recast    11:00-11:30 prop lanterns: bex -> sam
-                  sam: after last-call, change sailor to formal and cross right to bridge (takes 1:40 of 2:50)
-      recast    12:05-12:25 lift swan: finn lifting ana -> eli lifting cleo
-    OK proposal 1: 3 TO CUT
+```sh
+console $captain < demo/harbor-lights.txt | uniq
+```
+```text
+OK captain kim
+OK
+```
 
-And Finn's sheet is:
+### Mark the absences, and review the proposal
 
-      COVER   2:10-2:30 prop gangplank (quay) for dev, right to right in sailor: Set it on the blue spikes
-      SKIP    12:05-12:25 lift swan (ball): it goes to eli lifting cleo
-    OK finn, friday: plan 4
+Begin the night, say who is out, and ask for a proposal. Then look at any scene in detail.
 
-## Moments
+```sh
+console $captain <<END
+NIGHT friday
+OUT ana bex dev
+PROPOSE
+REVIEW ball
+END
+```
+```text
+OK captain kim
+OK out: nobody
+OK out: ana, bex, dev
+  quay (Morning on the Quay): 3 as usual, 2 recast, 1 TO CUT
+  tavern (The Rusty Anchor): 2 as usual, 3 recast, 2 TO CUT
+  ball (The Admiral's Ball): 2 as usual, 2 recast
+OK proposal 1: 3 TO CUT
+  as usual  10:00-12:00 entrance waltz-1: cleo
+  as usual  10:00-12:00 entrance waltz-2: eli
+  recast    11:00-11:30 prop lanterns: bex -> sam
+              sam: after last-call, change sailor to formal and cross right to bridge (takes 1:40 of 2:50)
+  recast    12:05-12:25 lift swan: finn lifting ana -> eli lifting cleo
+OK proposal 1: 3 TO CUT
+```
 
-A line, a prop move or a lift inside a number is a *moment*. Enter the number whole, as an entrance for each dancer, and then add its moments. They have no costume or places, since whoever does one is already on. This gives Dev a toast in the hornpipe, which Eli also knows:
+A duty is `recast` if it goes to someone else, and the line under it gives any change or crossing that's new tonight. A duty that nobody can do is *open*. It's shown as `TO CUT` if it's optional, and as `UNCOVERED` if it's essential. `WHO duty` lists everyone who knows it, and what's in their way.
 
-    console <<END
-    LOGIN replace-this-token-1
-    MOMENT LINE toast tavern 6:10-6:15 essential dev Raise the mug
-    KNOWS eli DUTY toast
-    NIGHT saturday
-    OUT dev
-    PROPOSE
-    CUT hornpipe-2
-    CUT table-toss
-    PUBLISH 7
-    SHEET eli
-    QUIT
-    END
+### Make your rulings, and publish
 
-Dev's spot is cut, so Eli picks up the line from their own:
+Nothing can be published until every open duty is settled. Here there are three to cut, which `REVIEW quay` and `REVIEW tavern` would show. Each ruling makes a new proposal, and `PUBLISH` names the one that you last saw.
 
-      COVER   6:10-6:15 line toast (tavern) for dev, during hornpipe-1: Raise the mug
+```sh
+console $captain <<END
+CUT fishwife-2
+CUT hornpipe-2
+CUT table-toss
+PUBLISH 4
+END
+```
+```text
+OK captain kim
+  cut       0:00-2:00 entrance fishwife-2: bex
+OK proposal 2: 2 TO CUT
+  cut       5:40-7:30 entrance hornpipe-2: dev
+OK proposal 3: 1 TO CUT
+  cut       7:35-7:50 lift table-toss: dev lifting bex
+OK proposal 4: ready
+OK published: 4, with sheets for cleo, eli, finn, sam
+```
 
-Someone is *on* for a moment if tonight they have one entrance, in the same scene, that lasts for the whole of it. If nobody who's on can do it, a proposal may bring someone on by giving them an entrance that they know, and `GIVE` does the same. Someone who does their own moment from an entrance that isn't usually theirs gets a `KEEP` line on their sheet.
+You can also `CUT` an optional duty that's covered, or `GIVE` a duty to the cast that you want. `UNDO` withdraws either ruling.
 
-## When someone comes back
+It's safe to try a cast, just to see what it costs. If you `GIVE` a duty that had no ruling, and your very next change is its `UNDO`, every duty is cast as it was before. You may look things up, have a command refused or restart the server in between. Any other command from any captain ends that chance, even `PROPOSE`, `PUBLISH` or one that changes nothing, and `UNDO` then works from the latest proposal.
 
-`IN` withdraws each `GIVE` and `CUT` of their own duties. It also withdraws each *forced* cut whose usual cast are then all in. That's one whose duty was `TO CUT` when you approved it, and if it still can't be covered, it's `TO CUT` again. A cut of a duty that was covered is your own choice, and someone else's return leaves it alone.
+### Read the sheets
 
-In every proposal, a duty goes to its usual cast if they can do it once whatever is in the way has been handed to people who are then free for it. That means the covers that they're doing, the moments that were done from an entrance that changes hands, and anything that the duty's cover could no longer cross to. It never leaves a duty newly open, breaks a ruling or costs anyone a duty of their own, and other covers stay where they can.
+A performer is sent their sheet when they sign in, and again whenever it changes. Here is Finn's.
 
-**Longer reshuffles may not be found,** such as one where someone has to give up a second cover to take the first, or has to be brought on in another performer's entrance to get a moment back. `GIVE` searches for those.
+```sh
+console $finn < /dev/null
+```
+```text
+  COVER   2:10-2:30 prop gangplank (quay) for dev, right to right in sailor: Set it on the blue spikes
+  SKIP    12:05-12:25 lift swan (ball): it goes to eli lifting cleo
+OK finn, friday: plan 4
+```
 
-## Trying a cast
+If the book or the absences change after that, every sheet is marked `HOLD` until you propose and publish again. A new proposal alone changes no sheet. So if you `UNDO` a cut that was published, the cast keep to the cut until the next `PUBLISH`.
 
-If you `GIVE` a duty that had no ruling, and your next change is its `UNDO`, the new proposal casts every duty as it was before. Looking things up, a refused command or a restart may come in between. After any other command, from any captain, `UNDO` proposes from the latest plan. That includes `PROPOSE` and `PUBLISH`.
+When someone comes back, send `IN` and propose again. `IN` withdraws the rulings on their own duties. It also withdraws each *forced* cut whose usual cast are then all in. A cut is forced if its duty was `TO CUT` when you approved it, and if there's still no cover, it's `TO CUT` again. Any other cut was your own choice, and someone else's return leaves it alone.
 
-## When someone leaves
+### Keep the book up to date
 
-`REPLACE` hands their whole track to a newcomer. Whoever covered it still does, and the newcomer is in tonight. Each `GIVE` and `CUT` of its duties is withdrawn, and so is anything that was given to the leaver.
+To put a line, a prop move or a lift inside a number, enter the number as an entrance for each dancer, and then add its moments. This gives Dev a toast in the hornpipe, which Eli also knows. The next night Dev is out and his spot is cut, so Eli says the line from the solo.
 
-**The newcomer isn't cleared for any lift,** and doesn't know what the leaver covered for others. Until you send `CLEAR`, their lifts go to another pair or are left open. Here Hal takes over from Finn, who lifted Ana and covered the gangplank:
+```sh
+console $captain <<END
+MOMENT LINE toast tavern 6:10-6:15 essential dev Raise the mug
+KNOWS eli DUTY toast
+NIGHT saturday
+OUT dev
+PROPOSE
+CUT hornpipe-2
+CUT table-toss
+PUBLISH 7
+SHEET eli
+END
+```
+```text
+OK captain kim
+OK
+OK
+OK out: nobody
+OK out: dev
+  quay (Morning on the Quay): 5 as usual, 1 recast
+  tavern (The Rusty Anchor): 4 as usual, 3 recast, 1 TO CUT
+  ball (The Admiral's Ball): 4 as usual
+OK proposal 5: 1 TO CUT
+  cut       5:40-7:30 entrance hornpipe-2: dev
+OK proposal 6: 1 TO CUT
+  cut       7:35-7:50 lift table-toss: dev lifting bex
+OK proposal 7: ready
+OK published: 7, with sheets for bex, eli, sam
+  COVER   6:10-6:15 line toast (tavern) for dev, during hornpipe-1: Raise the mug
+OK eli, saturday: plan 7
+```
 
-    console <<END
-    LOGIN replace-this-token-1
-    REPLACE finn hal
-    CLEAR swan hal ana
-    KNOWS hal DUTY gangplank
-    PROPOSE
-    QUIT
-    END
+When someone leaves, `REPLACE` gives their whole track to a newcomer, who is in tonight. Those who covered the track still do. The rulings on its duties are withdrawn, and so is anything that was given to the leaver.
 
-Then remove the leaver's token, add one for the newcomer, and restart.
+**The newcomer isn't cleared for any lift,** and doesn't know what the leaver covered for others. Until you send `CLEAR`, their lifts go to another pair or are left open. Here Hal takes over from Finn, who lifted Ana and covered the gangplank.
 
-## The protocol
+```sh
+console $captain <<END
+REPLACE finn hal
+CLEAR swan hal ana
+KNOWS hal DUTY gangplank
+PROPOSE
+END
+```
+```text
+OK captain kim
+OK
+OK
+OK
+  quay (Morning on the Quay): 5 as usual, 1 recast
+  tavern (The Rusty Anchor): 4 as usual, 2 recast, 2 cut
+  ball (The Admiral's Ball): 4 as usual
+OK proposal 8: ready
+```
+
+That's the end of the example, so stop the server.
+
+```sh
+kill $server
+```
+
+## Setting it up for a company
+
+`CAPTAIN_TOKENS` and `CAST_TOKENS` are comma-separated lists of `name:token`, and the second is optional. Use random tokens of 16 bytes or more. Everything is saved in the folder that `DATA` names, or else in `data`.
+
+- **A token can't have a space.** The server starts, but that token never signs in.
+- **Connections aren't encrypted,** so use a network that you trust, or a tunnel.
+- **Anyone who holds a token, even a performer's, can fill the server** with connections and keep a captain out. If that happens, remove their token and restart.
+- **When someone leaves, remove their token and restart,** and add one for any newcomer. Until then, the old token can read the sheet of anyone who later has that name, even on a connection that was already open.
+- **Back up the data before you upgrade.** This program opens what older ones saved, but they may not open what it saves.
+
+## What the planner does, and where it falls short
+
+The planner starts from the last proposal, and keeps its covers where it can. It doesn't promise the fewest cuts overall.
+
+It gives a moment only to someone who is *on*, which means that tonight they have one entrance, in the same scene, that lasts for the whole of it. If nobody who's on can do it, a proposal or a `GIVE` may bring someone on, by giving them an entrance that they know. Someone who does their own moment from an entrance that isn't usually theirs gets a `KEEP` line on their sheet.
+
+It gives a duty back to its usual cast whenever what's in their way can be handed to people who are then free for it. That includes the covers that they're doing, the moments that were done from an entrance that changes hands, and anything that the duty's cover could no longer cross to. Doing so never leaves a duty newly open, breaks a ruling or costs anyone a duty of their own.
+
+- **The planner can give up on a duty,** even in a show of a few hundred. `REVIEW scene` then marks that duty's line with "not every reshuffle was tried", though the summary doesn't say so. Another `PROPOSE` may cover more, so try that, and then `WHO` and `GIVE`, before you cut.
+- **A duty may not go back if that takes a longer reshuffle,** such as one where someone has to give up a second cover to take the first, or has to be brought on in another performer's entrance to get a moment back. `GIVE` searches for those.
+- **A dancer can also stay off their own entrance** while its cover does a moment from it, if that cover would need another entrance to keep the moment. `GIVE` finds the way.
+
+## The commands
 
 A request is one line, and the first is `LOGIN token`. A reply is any number of indented lines, and then `OK …` or `ERR code reason`. Blank lines and those that begin with `#` get no reply. A refused command changes nothing. After `ERR down`, the reason says whether it may have been saved.
 
-A performer is sent their sheet on signing in, and again whenever it changes. They can send only `SHEET` and `QUIT`. The commands below are a captain's.
+A performer can send only `SHEET` and `QUIT`. The commands below are a captain's.
+
+**A mistyped `NIGHT` can't be taken back.** Any new name clears the absences, the rulings and the published sheets at once.
 
 | Each performance | |
 |-|-|
-| `NIGHT name` | Begins a performance, and clears the last one's absences, decisions and sheets |
+| `NIGHT name` | Begins a performance, and clears the last one's absences, rulings and sheets |
 | `OUT performer...`, `IN performer...` | Marks absences and returns |
 | `PROPOSE` | Makes a numbered proposal. It's needed again after any change to the absences or the book |
 | `REVIEW`, `REVIEW scene` | Sums up each scene, or shows one's duties with their new changes and crossings, and the entrance that each moment is done from |
@@ -117,7 +221,8 @@ A performer is sent their sheet on signing in, and again whenever it changes. Th
 | `CUT duty` | Approves cutting an optional duty, and proposes again |
 | `UNDO duty` | Withdraws a `GIVE` or a `CUT`, and proposes again |
 | `PUBLISH number` | Publishes that proposal, if it's still the latest and is ready |
-| `SHEET performer`, `STATUS`, `HELP`, `QUIT` | |
+| `SHEET performer`, `STATUS` | Shows someone's sheet, or the absences and the latest proposal and publication |
+| `HELP`, `QUIT` | Lists the commands, or closes the connection |
 
 | The show book | |
 |-|-|
@@ -138,56 +243,65 @@ Times are `m:ss`, and a duty's are counted from the curtain's rise. A name is up
 
 ## What's proved
 
-These rules are about commands as the console has read them, and the book as it's saved. Reading what you type, and entering the right times, costumes and crossings from it, are only tested.
+The compiler proves the rules below for every book and every series of commands. They're about commands as the console has read them, and the book as it's saved. Reading what you type, and entering the right times, costumes and crossings from it, are only tested.
 
-**Safe plans** (src/safety.stet). The planner itself isn't proved. Its answer is **checked at run time, on every proposal and again on publishing**, and an unsafe one stops the command with nothing saved. It's proved that the check sees every duty in the book, and passes a plan if and only if:
-- nobody has two duties that overlap, except a moment and the entrance that it's inside, so nobody has two moments at once
-- whoever has a moment has one entrance, in the same scene, that lasts for the whole of it
-- between each of a performer's duties and their next, leaving out moments, there's time to change costume and to cross
-- each lift that's cast has a pair who are cleared for it, that way round
-- every other duty that's cast goes to someone who knows it
-- everyone who's cast is in the company, and isn't out.
+### Every plan is safe
 
-**Publishing** (src/commands.stet, src/night.stet).
-- `PUBLISH` is accepted if and only if it names the latest proposal, the book and the absences haven't changed since, every essential duty is covered, and every optional one is covered or approved as a cut. A proposal's number never stands for two plans.
-- Only a line that says `CUT` and names the duty approves a cut. The approval doesn't outlast the night or the duty.
-- `PROPOSE` is never refused, and nor is `CUT` of an optional duty while the proposal is up to date.
-- A performer is out from their `OUT` until their `IN` or the next night, or until they're dropped or replaced.
-- A pair is cleared for a lift only by a `CLEAR` that names them and that lift, and `UNCLEAR` ends that.
+The planner itself isn't proved. Its answer is **checked at run time, on every proposal and again on publishing**, and an unsafe one stops the command with nothing saved. It's proved that the check sees every duty in the book, and that it passes exactly the plans in which all of these hold:
 
-**Putting the show back** (src/commands.stet, src/night.stet).
-- With nobody out and no rulings, if the usual show is safe, every new proposal is the usual show.
-- A cut is forced if and only if its duty was open in the proposal when it was approved, and it never changes its kind.
-- `IN` withdraws the rulings on the duties of those who were out, and if any were, each forced cut whose usual cast are then all in. It changes no other ruling, so a cut that you chose outlasts the return of anyone who isn't in that duty.
-- If the command after a `GIVE` of a duty with no ruling is its `UNDO`, that brings back the proposal from before the `GIVE`, unless the first of these rules calls for the usual show. That `UNDO` works from the latest plan at other times is only tested.
+- Nobody is in two places at once, or has two moments at once.
+- Whoever has a moment is on for it.
+- Everyone has time to change costume and cross between one duty and their next, leaving out moments.
+- A lift goes only to a pair who are cleared for it, that way round, and any other duty only to someone who knows it.
+- Everyone who's cast is in the company, and isn't out.
 
-**Replacing someone** (src/book.stet, src/commands.stet, src/state.stet).
-- `REPLACE` is accepted if and only if the leaver is in the company and the newcomer isn't.
-- No duty is lost or added, everyone else's usual track keeps the same duties, and the leaver is no longer in the company, a usual cast, a cleared pair, or any list of who knows what.
-- The newcomer has each of the leaver's parts, with all else about it as it was written. Whoever knew the leaver's track knows the newcomer's, and the rest of the company keep all else that they knew. Nobody gains a clearance, and only the leaver's are lost.
-- It withdraws each `GIVE` and `CUT` of the track's duties, and whatever was given to the leaver, and no other ruling.
+A pair is cleared only by a `CLEAR` that names them and that lift, and `UNCLEAR` ends that. A performer is out from their `OUT` until their `IN`, the next night or their leaving the company.
 
-**Sheets** (src/sheets.stet, src/state.stet).
-- Publishing saves the sheets of the plan that was checked. Everyone in the company who's in gets a line for each duty that they gain or lose, each new partner, each moment that they do from an entrance that isn't usually theirs, and each change or crossing that's new tonight, and no other lines. Nobody else has a sheet. That each line gives the right times, costume, places, partner and entrance is only tested.
-- After every command, sheets that aren't on hold are still those of a plan that's safe for today's book and absences, and covers every essential duty.
-- Any change to the book or the absences withdraws the proposal, and puts the sheets on hold or clears them. Only `PUBLISH` lifts a hold. That the hold or the new sheet then reaches a performer's screen is only tested.
+### Only a settled plan is published
 
-**Connections** (src/talk.stet, src/sign_in.stet, src/main.stet).
-- Nothing is saved except by a command, on a connection that signed in with a token from the captains' list. A command isn't answered with `OK` unless the store has said that it's saved, and no reply is held back while a later command is being saved.
-- A performer is sent only their own sheet, or a refusal. Their own is the one for the name on their token, even if a newcomer has since taken that name. It names the people that they cover, partner or hand a duty to, but shows nothing else of other sheets, absences, the proposal or the book. The proof leaves out how long a reply takes, and the two notices that the server is full or a line is too long.
+- `PUBLISH` is accepted exactly when it names the latest proposal, the book and the absences haven't changed since, and every duty is either covered or is an optional one that you've cut.
+- A proposal's number never stands for two plans.
+- Only a `CUT` that names a duty approves its cut, and the approval doesn't outlast the night or the duty.
+- `PROPOSE` is never refused. Nor is `CUT` of an optional duty, while the proposal is up to date.
 
-The proofs take the libraries' word for storing rows and matching tokens. "Accepted" and "never refused" are about the console's own rules: a command can still fail with the disk, or by a panic, as it would if the planner had a bug. The proofs assume that the data began empty and was changed only by this program's commands. Saved data isn't checked against these rules at startup.
+### The sheets match the plan
+
+- Publishing saves the sheets of the plan that was checked. Only those who are in the company and in tonight have one.
+- A sheet has a line for each duty that its performer gains or loses, each new partner, each moment that they do from a new entrance, and each new change or crossing. It has no other lines.
+- Sheets that aren't on hold always stand for a plan that's safe for today's book and absences, and that covers every essential duty.
+- Any change to the book or the absences withdraws the proposal, and puts the sheets on hold or clears them. Only `PUBLISH` lifts a hold.
+
+### The show goes back when it should
+
+- With nobody out and no rulings, every new proposal is the usual show, if that's safe.
+- A cut is forced exactly when its duty was open as you approved it, and it never changes its kind.
+- When `IN` brings someone back, it withdraws the rulings on their duties, and the forced cuts whose usual cast are all in. It changes no other ruling, so a cut that you chose outlasts the return of anyone who isn't in that duty.
+- If you `GIVE` a duty that had no ruling, and the next command is its `UNDO`, the proposal from before comes back. The first of these rules comes first, if it calls for the usual show.
+
+### Replacing someone loses nothing
+
+- `REPLACE` is accepted exactly when the leaver is in the company and the newcomer isn't.
+- The newcomer has each of the leaver's parts, just as it was written. No duty is lost or added, and everyone else's track keeps the same duties.
+- Whoever knew the leaver's track knows the newcomer's, and the rest of the company keep all else that they knew. Nobody gains a clearance, and only the leaver's are lost.
+- Nothing in the book still names the leaver as a performer.
+- The rulings on the track and whatever was given to the leaver are withdrawn, and no others are.
+
+### Only a captain changes anything, and sheets are private
+
+- Nothing is saved except by a command from someone who signed in with a captain's token.
+- A command isn't answered with `OK` unless the store has said that it's saved, and no reply is held back while a later command is being saved.
+- A performer is sent only a refusal, or the sheet for the name on their token. That names the people whom they cover, partner or hand a duty to, but it shows nothing else of other sheets, absences, the proposal or the book. The proof leaves out how long a reply takes, and the two notices that the server is full or a line is too long.
+
+### What the proofs assume
+
+They take the libraries' word for storing rows and matching tokens. They assume that the data began empty and was changed only by this program's commands, and that isn't checked at startup. "Accepted" and "never refused" are about the console's own rules, so a command can still fail with the disk, or be stopped by a bug in the planner.
 
 ## What's only tested
 
-- **That the planner finds cover when there is some, and obeys each `GIVE` and `CUT`.** On small shows it's compared with every possible plan, with and without those rulings, and with and without moments. On large ones its effort is limited, and where it gave up, `REVIEW` says "not every reshuffle was tried", so try `WHO` and `GIVE`. It doesn't promise the fewest cuts overall.
-- **That a duty goes back to its usual cast while others are out or there are rulings,** and that this harms nobody. On small shows that's also compared with every possible plan. Its effort is limited too, and a recast duty that it gave up on is marked in the same way.
-- **What a sheet's lines say, their order, and printing them.** On random evenings, tests compare each sheet with a plain version, and rebuild the show from the sheets' words.
-- That a performer is sent their sheet on signing in, and again when it changes.
-- How long a connection may be silent, or leave a line unfinished.
-- That strangers can't keep a captain out, and that only wrong tokens count against an address.
-- Reading the tokens, when `GIVE` and `UNDO` are accepted, and the captain's reviews.
-- Which refusal `REPLACE` gives, that the newcomer is in, and that the leaver's sheet is gone.
-- Reading commands, the book's edits other than `REPLACE`, and the book's limits.
-- That several consoles can act at once, and that a confirmed change survives a crash or a power failure.
-- That data from before there were moments or forced cuts still opens. Back it up first, since the older program can't read what this one saves.
+- **The planner** is tested to find cover when there is some, to obey each ruling, and to give duties back without harm while others are out or there are rulings. On small shows it's compared with every possible plan, with and without rulings and moments.
+- **The words on a sheet** are tested, including each line's times, costume, places, partner and entrance, the order of the lines, and printing them. On random evenings, tests compare each sheet with a plain version, and rebuild the show from the sheets' words. They also check that a sheet or a hold reaches a performer's screen.
+- **Commands** are tested for how they're read, when `GIVE` and `UNDO` are accepted, what a later `UNDO` does, and what the reviews say. So are the book's limits and its edits other than `REPLACE`. For `REPLACE`, tests check which refusal it gives, that the newcomer is in, and that the leaver's sheet is gone.
+- **Connections** are tested for how tokens are read, and for how long one may be silent or leave a line unfinished. Tests also check that strangers can't keep a captain out, and that only wrong tokens count against an address.
+- **Saving** is tested with several consoles acting at once, with crashes and power failures, and with data from before there were moments or forced cuts.
+
+To check all of this, run `stet prove --thorough` and then `stet test --thorough --scripts`. AGENTS.md says where things are in the code, and NOTES.md has the smaller rules that this page leaves out.
